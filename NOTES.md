@@ -1,0 +1,13 @@
+# Notes
+
+## Open questions
+- **Should two small prizes beat one larger prize?** Say a ticket matches a prize of 10 euros that combines with nothing, and two of 6 euros that combine with each other. The spec says "the most valuable one", so it gets 10 euros and not 12, which is less than a ticket that matches only the two small prizes. A plan avoids this if each prize is worth at least all that it displaces.
+- **Which language is spoken?** The spec doesn't say. What a vendor hears is in Spanish, and in euros. Plans and draws, and the mistakes found in them, are in English.
+
+## Rules that must always hold
+1. A ticket is paid only for prizes that it matches, and for each of them only once.
+2. Prizes are paid together only if the plan combines them. A ticket loses a prize only to one that's worth at least as much.
+3. Leading zeros count as digits, and neighbors wrap around only if the plan says so.
+4. A range's total is the sum of its tickets, to the cent.
+5. The first thing that I hear is the amount, and it's the amount that I have to pay.
+6. A bad scan, plan or draw is refused with a reason. It's never taken for a losing ticket, and never crashes my terminal.
