@@ -1,0 +1,177 @@
+// Compiles the text of a prize plan. README.md describes the language.
+
+import ./lines { Line, Mistake, missing_line, only_line, read_lines }
+import ./payout { Cents, Combination, PrizeId }
+import ./rules { Rule }
+import ./tickets { Format, max_digits, max_series, no_series }
+
+pub data Prize {
+  name: Text,
+  cents: Cents,
+  rule: Rule,
+  // The position of the drawn number that a ticket is compared with.
+  extraction: Size,
+  needs_series: Bool,
+}
+
+// A prize plan that has been checked, and can be used for any number of draws.
+pub type Plan {
+  pub readonly format: Format,
+  // The name of each number that's drawn.
+  pub readonly extractions: List<Text>,
+  // The most valuable is first, and equal ones are in the order they were written.
+  pub readonly prizes: List<Prize>,
+  pub readonly combinations: List<Combination>,
+}
+  claim every prize in @prizes { prize.fits(@format, @extractions.size) }
+  claim every j in 0..@prizes.size {
+    every i in 0..j { @prizes[i].cents >= @prizes[j].cents }
+  }
+
+pub spec fn Prize.fits(self, format: Format, extractions: Int) -> Bool {
+  @rule.fits(format.digits) and @extraction < extractions
+}
+
+pub fn Plan.compile(text: [u8]) -> Plan fails Mistake {
+  all_lines = read_lines(text)
+  for line in all_lines {
+    if line.keyword is not "digits" | "series" | "drawn" | "prize" | "combine" {
+      fail line.mistake("expected digits, series, drawn, prize or combine, not '{line.keyword}'")
+    }
+  }
+
+  format = read_format(all_lines)
+  extractions = read_extractions(all_lines)
+  prizes = read_prizes(all_lines, format, extractions).sorted_by(prize => -prize.cents)
+  combinations =
+    all_lines.filter(line => line.keyword == "combine").map(line => read_combination(line, prizes))
+  Plan { format, extractions, prizes, combinations }
+}
+
+fn read_format(all_lines: [Line]) -> Format {
+  digits_line = only_line(all_lines, "digits") else fail missing_line("digits")
+  digits = read_setting(digits_line, max_digits)
+  series_line = only_line(all_lines, "series") else return Format { digits, last_series: no_series }
+  Format { digits, last_series: read_setting(series_line, max_series) }
+}
+
+fn read_setting(line: Line, most: Int) -> Int {
+  claim if succeeds { 1 <= result <= most }
+
+  [word] = line.arguments else fail line.mistake("expected '{line.keyword} COUNT'")
+  read_count(line, word, most)
+}
+
+fn read_count(line: Line, word: Str, most: Int) -> Int {
+  claim if succeeds { 1 <= result <= most }
+
+  if word.parse_digits(10) is some(count) and 1 <= count <= most { return count }
+  fail line.mistake("expected a count from 1 to {most}, not '{word}'")
+}
+
+fn read_extractions(all_lines: [Line]) -> List<Text> {
+  line = only_line(all_lines, "drawn") else fail missing_line("drawn")
+  if line.arguments.is_empty() { fail line.mistake("expected 'drawn NAME...'") }
+  for at, name in line.arguments {
+    if line.arguments[..at].has(name) { fail line.mistake("'{name}' is drawn twice") }
+  }
+
+  line.arguments
+}
+
+fn read_prizes(all_lines: [Line], format: Format, extractions: [Text]) -> List<Prize> {
+  claim if succeeds {
+    every prize in result { prize.fits(format, extractions.size) }
+  }
+
+  var prizes = List<Prize>()
+  for line in all_lines {
+    if line.keyword != "prize" { continue }
+    prize = read_prize(line, format, extractions)
+    if prizes.any(earlier => earlier.name == prize.name) {
+      fail line.mistake("there's already a prize named '{prize.name}'")
+    }
+
+    prizes.push(prize)
+  }
+
+  if prizes.is_empty() { fail missing_line("prize") }
+  prizes
+}
+
+fn read_prize(line: Line, format: Format, extractions: [Text]) -> Prize {
+  claim if succeeds { result.fits(format, extractions.size) }
+
+  needs_series = line.arguments is [.., "with", "series"]
+  if needs_series and format.last_series == no_series {
+    fail line.mistake("this prize needs a series, and the plan has no 'series' line")
+  }
+
+  words = line.arguments[..line.arguments.size - if needs_series { 2 } else { 0 }]
+  [name, amount, .., "of", drawn] =
+    words else fail line.mistake("expected 'prize NAME EUROS RULE of DRAWN [with series]'")
+  if name is "all" | "with" { fail line.mistake("a prize can't be named '{name}'") }
+  Prize {
+    name,
+    cents: read_euros(amount)
+      else fail line.mistake("expected euros above zero, such as 35000 or 1.50, not '{amount}'"),
+    rule: read_rule(line, words[2..words.size - 2], format),
+    extraction: extractions.find(drawn) else fail line.mistake("'{drawn}' isn't a drawn number"),
+    needs_series,
+  }
+}
+
+// The cents follow a point or a comma. Three places are refused even if they're zeros, because in
+// Spain 35.000 is thirty-five thousand.
+fn read_euros(word: Str) -> Cents? {
+  (whole, decimals) = if word.has(',') { word.cut(',') } else { word.cut('.') }
+  places = decimals else "00"
+  if whole.is_empty() or not 1 <= places.size <= 2 { return none }
+  cents = try "{whole}{places.pad_end(2, '0')}".parse_digits(10)
+  if cents > 0 { cents } else { none }
+}
+
+fn read_rule(line: Line, words: [Text], format: Format) -> Rule {
+  claim if succeeds { result.fits(format.digits) }
+
+  match words {
+    ["full"] => :full
+    ["first", count] => :first(read_count(line, count, format.digits))
+    ["last", count] => :last(read_count(line, count, format.digits))
+    ["neighbors"] => :neighbors
+    ["wrapping", "neighbors"] => :wrapping_neighbors
+    else => fail line.mistake("expected full, first N, last N, neighbors or wrapping neighbors")
+  }
+}
+
+fn read_combination(line: Line, prizes: [Prize]) -> Combination {
+  names = line.arguments
+  if names.find("with") is some(at) and 0 < at < names.size - 1 {
+    return Combination {
+      left: find_prizes(line, names[..at], prizes),
+      right: find_prizes(line, names[at + 1..], prizes),
+    }
+  }
+
+  if names.has("with") or names.size < 2 and names is not ["all"] {
+    fail line.mistake("expected 'combine PRIZE PRIZE...' or 'combine PRIZE... with PRIZE...'")
+  }
+
+  group = find_prizes(line, names, prizes)
+  Combination { left: group, right: group }
+}
+
+fn find_prizes(line: Line, names: [Text], prizes: [Prize]) -> Set<PrizeId> {
+  var found = Set<PrizeId>()
+  for name in names {
+    if name == "all" {
+      for id in 0..prizes.size { found.add(id) }
+    } else {
+      id = prizes.find_where(prize => prize.name == name)
+        else fail line.mistake("there's no prize named '{name}'")
+      found.add(id)
+    }
+  }
+
+  found
+}

@@ -1,0 +1,119 @@
+import ./payout { can_combine }
+
+const header = "digits 5\nseries 55\ndrawn main extra\n"
+
+const three_prizes =
+  header + "prize a 1 last 1 of main\nprize b 2 first 1 of main\nprize c 3 full of extra\n"
+
+fn refusal(text: [u8]) -> Text {
+  _ = Plan.compile(text) catch mistake { return "{mistake.line}: {mistake.message}" }
+  "accepted"
+}
+
+// Names each pair of the three prizes that the lines combine.
+fn combined_pairs(combine_lines: Str) -> List<Text> {
+  plan = Plan.compile(three_prizes + combine_lines)
+  var pairs = List<Text>()
+  for i, one in plan.prizes {
+    for j, other in plan.prizes {
+      if one.name <= other.name and can_combine(plan.combinations, i, j) {
+        pairs.push(one.name + other.name)
+      }
+    }
+  }
+
+  pairs.sorted()
+}
+
+test "each kind of prize is read, and they're ranked by value and then as written" {
+  plan = Plan.compile("""
+    # The lines may come in any order.
+    combine bonus with top
+    prize tail    1,50  last 1 of main
+    prize head    1.5   first 2 of main
+    prize near    500   neighbors of main  # A comment.
+    prize round   400   wrapping neighbors of extra
+    prize top   35000   full of main
+    prize bonus 90000   full of main with series
+
+    {header}
+    """)
+
+  expect plan.format == Format { digits: 5, last_series: 55 }
+  expect plan.extractions == ["main", "extra"]
+  expect plan.prizes.map(p => (p.name, p.cents, p.rule, p.extraction, p.needs_series)) == [
+    ("bonus", 9_000_000, :full, 0, true),
+    ("top", 3_500_000, :full, 0, false),
+    ("near", 50_000, :neighbors, 0, false),
+    ("round", 40_000, :wrapping_neighbors, 1, false),
+    ("tail", 150, :last(1), 0, false),
+    ("head", 150, :first(2), 0, false),
+  ]
+}
+
+test "prizes combine only as the plan says" {
+  expect combined_pairs("") == []
+  expect combined_pairs("combine a b") == ["ab"]
+  expect combined_pairs("combine a b\ncombine c b") == ["ab", "bc"]
+  expect combined_pairs(each("combine a with b c", "combine all with a")) == ["ab", "ac"]
+  expect combined_pairs(each("combine a b c", "combine all")) == ["ab", "ac", "bc"]
+}
+
+test read_euros {
+  "35000"                => some(3_500_000)
+  "0.01"                 => some(1)
+  "1,5"                  => some(150)
+  "92233720368547758.07" => some(Int.max_value())
+  "92233720368547758.08" => none
+  "35.000"               => none
+  "35,000"               => none
+  "1.000,50"             => none
+  "0.00"                 => none
+  "-1"                   => none
+  "1."                   => none
+  ".5"                   => none
+}
+
+test "a file from Windows is read, even with a comment in Latin-1" {
+  rest = "\r\ndigits 2\r\ndrawn n\r\nprize a 1 full of n\r\n"
+  expect refusal(concat([[0xef, 0xbb, 0xbf], rest])) == "accepted"
+  expect refusal(concat(["# cup", [0xf3], "n", rest])) == "accepted"
+  expect refusal(concat(["cup", [0xf3], "n", rest])) == "1: this line isn't UTF-8"
+}
+
+test "a bad header is refused" {
+  expect refusal("") == "0: there's no 'digits' line"
+  expect refusal("digits 5") == "0: there's no 'drawn' line"
+  expect refusal(header) == "0: there's no 'prize' line"
+  expect refusal("digits 5\n\ndigits 5") == "3: 'digits' is given twice"
+  expect refusal("digits") == "1: expected 'digits COUNT'"
+  expect refusal("digits 13") == "1: expected a count from 1 to 12, not '13'"
+  expect refusal("digits 5\nseries 0") == "2: expected a count from 1 to 999999, not '0'"
+  expect refusal("digits 5\ndrawn") == "2: expected 'drawn NAME...'"
+  expect refusal("digits 5\ndrawn a b a") == "2: 'a' is drawn twice"
+  expect refusal("cifras 5") == "1: expected digits, series, drawn, prize or combine, not 'cifras'"
+}
+
+test "a bad prize or combination is refused" {
+  for (line, message) in [
+    ("prize d 1 full", "expected 'prize NAME EUROS RULE of DRAWN [with series]'"),
+    ("prize a 1 full of main", "there's already a prize named 'a'"),
+    ("prize all 1 full of main", "a prize can't be named 'all'"),
+    ("prize d 1.000 full of main", "expected euros above zero, such as 35000 or 1.50, not '1.000'"),
+    (
+      "prize d 1 000 full of main",
+      "expected full, first N, last N, neighbors or wrapping neighbors",
+    ),
+    ("prize d 1 last 6 of main", "expected a count from 1 to 5, not '6'"),
+    ("prize d 1 first 0 of main", "expected a count from 1 to 5, not '0'"),
+    ("prize d 1 full of other", "'other' isn't a drawn number"),
+    ("combine a d", "there's no prize named 'd'"),
+    ("combine a", "expected 'combine PRIZE PRIZE...' or 'combine PRIZE... with PRIZE...'"),
+    ("combine a b with", "expected 'combine PRIZE PRIZE...' or 'combine PRIZE... with PRIZE...'"),
+  ] {
+    expect refusal(three_prizes + line) == "7: {message}"
+  }
+
+  expect refusal("digits 5\ndrawn main\nprize a 1 full of main with series")
+    == "3: this prize needs a series, and the plan has no 'series' line"
+}
