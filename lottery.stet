@@ -5,12 +5,39 @@
 
 must only panic explicitly
 
+import ./src/draw { Draw }
 import ./src/lines { Mistake }
+import ./src/payout { Cents, paid_offers, total_cents }
 import ./src/plan { Plan }
-import ./src/tickets
+import ./src/tickets { Refusal }
 
 // Pass this as the series when the plan has none.
 export const no_series = tickets.no_series
 
+// A prize that's paid, by its name in the plan.
+pub data Award { name: Text, cents: Cents }
+
+pub data Winnings {
+  cents: Cents,
+  // The most valuable is first.
+  awards: List<Award>,
+}
+
 // Compiles a prize plan from its text. The plan doesn't refer to the text afterward.
 export fn compile_plan(text: [u8]) -> Plan fails Mistake { Plan.compile(text) }
+
+// Reads a draw's results from their text. The draw doesn't refer to the plan or the text afterward.
+export fn read_draw(plan: Plan, text: [u8]) -> Draw fails Mistake { Draw.read(plan, text) }
+
+// Works out what a ticket won. Pass its number as it's printed, with any leading zeros.
+export fn check_ticket(draw: Draw, number: [u8], series: Int) -> Winnings fails Refusal {
+  ticket = draw.plan.format.read_ticket(number, series)
+  paid = paid_offers(draw.offers, draw.plan.combinations, ticket)
+  Winnings {
+    cents: total_cents(paid) else fail :too_large,
+    awards: paid.map(offer => Award {
+      name: draw.plan.prizes[offer.prize].name,
+      cents: offer.cents,
+    }),
+  }
+}

@@ -28,6 +28,13 @@ pub fn read_lines(text: [u8]) -> List<Line> fails Mistake {
 
 pub fn Line.mistake(self, take message: Text) -> Mistake { Mistake { line: @number, message } }
 
+pub fn Line.read_count(self, word: Str, most: Int) -> Int fails Mistake {
+  claim if succeeds { 1 <= result <= most }
+
+  if word.parse_digits(10) is some(count) and 1 <= count <= most { return count }
+  fail @mistake("expected a number from 1 to {most}, not '{word}'")
+}
+
 pub fn missing_line(keyword: Str) -> Mistake {
   Mistake { line: 0, message: "there's no '{keyword}' line" }
 }

@@ -59,14 +59,7 @@ fn read_setting(line: Line, most: Int) -> Int {
   claim if succeeds { 1 <= result <= most }
 
   [word] = line.arguments else fail line.mistake("expected '{line.keyword} COUNT'")
-  read_count(line, word, most)
-}
-
-fn read_count(line: Line, word: Str, most: Int) -> Int {
-  claim if succeeds { 1 <= result <= most }
-
-  if word.parse_digits(10) is some(count) and 1 <= count <= most { return count }
-  fail line.mistake("expected a count from 1 to {most}, not '{word}'")
+  line.read_count(word, most)
 }
 
 fn read_extractions(all_lines: [Line]) -> List<Text> {
@@ -136,8 +129,8 @@ fn read_rule(line: Line, words: [Text], format: Format) -> Rule {
 
   match words {
     ["full"] => :full
-    ["first", count] => :first(read_count(line, count, format.digits))
-    ["last", count] => :last(read_count(line, count, format.digits))
+    ["first", count] => :first(line.read_count(count, format.digits))
+    ["last", count] => :last(line.read_count(count, format.digits))
     ["neighbors"] => :neighbors
     ["wrapping", "neighbors"] => :wrapping_neighbors
     else => fail line.mistake("expected full, first N, last N, neighbors or wrapping neighbors")

@@ -87,8 +87,8 @@ test "a bad header is refused" {
   expect refusal(header) == "0: there's no 'prize' line"
   expect refusal("digits 5\n\ndigits 5") == "3: 'digits' is given twice"
   expect refusal("digits") == "1: expected 'digits COUNT'"
-  expect refusal("digits 13") == "1: expected a count from 1 to 12, not '13'"
-  expect refusal("digits 5\nseries 0") == "2: expected a count from 1 to 999999, not '0'"
+  expect refusal("digits 13") == "1: expected a number from 1 to 12, not '13'"
+  expect refusal("digits 5\nseries 0") == "2: expected a number from 1 to 999999, not '0'"
   expect refusal("digits 5\ndrawn") == "2: expected 'drawn NAME...'"
   expect refusal("digits 5\ndrawn a b a") == "2: 'a' is drawn twice"
   expect refusal("cifras 5") == "1: expected digits, series, drawn, prize or combine, not 'cifras'"
@@ -104,8 +104,8 @@ test "a bad prize or combination is refused" {
       "prize d 1 000 full of main",
       "expected full, first N, last N, neighbors or wrapping neighbors",
     ),
-    ("prize d 1 last 6 of main", "expected a count from 1 to 5, not '6'"),
-    ("prize d 1 first 0 of main", "expected a count from 1 to 5, not '0'"),
+    ("prize d 1 last 6 of main", "expected a number from 1 to 5, not '6'"),
+    ("prize d 1 first 0 of main", "expected a number from 1 to 5, not '0'"),
     ("prize d 1 full of other", "'other' isn't a drawn number"),
     ("combine a d", "there's no prize named 'd'"),
     ("combine a", "expected 'combine PRIZE PRIZE...' or 'combine PRIZE... with PRIZE...'"),

@@ -16,12 +16,15 @@ pub data Ticket { number: Number, series: Series }
 // Every number is printed with exactly this many digits.
 pub data Format { digits: Digits, last_series: Series } where digits >= 1
 
-pub type TicketProblem =
+// Why no amount can be given.
+pub type Refusal =
   | not_digits
   // It holds the count of digits that a number has to have.
   | wrong_length(Digits)
   // It holds the last series, or 0 if the lottery has none.
   | no_such_series(Series)
+  // The amount is more cents than 64 bits can hold.
+  | too_large
 
 pub table ten_to(exponent: Digits) -> Int {
   0  => 1
@@ -42,7 +45,7 @@ pub table ten_to(exponent: Digits) -> Int {
 claim every exponent: Digits { ten_to(exponent) == pow10(exponent) }
 
 // A short number is refused and not padded with zeros, since it may be a scan that lost a digit.
-pub fn Format.read_number(self, text: [u8]) -> Number fails TicketProblem {
+pub fn Format.read_number(self, text: [u8]) -> Number fails Refusal {
   claim if succeeds { text.size == @digits and text.parse_digits(10) == result }
   claim if succeeds { result < ten_to(@digits) }
   claim succeeds == (text.size == @digits and every byte in text { '0' <= byte <= '9' })
@@ -58,7 +61,7 @@ proof fn digits_limit_value(text: [u8]) {
   claim value_of_digits(text, 10) < pow10(text.size)
 }
 
-pub fn Format.check_series(self, series: Int) -> Series fails TicketProblem {
+pub fn Format.check_series(self, series: Int) -> Series fails Refusal {
   claim if succeeds { result == series }
   claim succeeds == (1 <= series <= @last_series or series == 0 and @last_series == 0)
 
@@ -67,6 +70,6 @@ pub fn Format.check_series(self, series: Int) -> Series fails TicketProblem {
   series
 }
 
-pub fn Format.read_ticket(self, number: [u8], series: Int) -> Ticket fails TicketProblem {
+pub fn Format.read_ticket(self, number: [u8], series: Int) -> Ticket fails Refusal {
   Ticket { number: @read_number(number), series: @check_series(series) }
 }

@@ -1,0 +1,2 @@
+main 04721 series 17
+extra 88311

@@ -1,0 +1,53 @@
+const coupon_plan: [u8] = embed "examples/coupon.plan"
+const coupon_results: [u8] = embed "examples/coupon.draw"
+
+fn draw_of(plan_text: [u8], results: [u8]) -> Draw { read_draw(compile_plan(plan_text), results) }
+
+fn won(draw: Draw, number: Str, series: Int) -> (Int, List<Text>) {
+  winnings = check_ticket(draw, number, series)
+  (winnings.cents, winnings.awards.map(award => award.name))
+}
+
+test "a coupon wins what its plan says" {
+  draw = draw_of(coupon_plan, coupon_results)
+  expect won(draw, "04721", 17) == (53_500_000, ["bonus", "top"])
+  expect won(draw, "04721", 18) == (3_500_000, ["top"])
+  expect won(draw, each("04720", "04722"), 17) == (50_000, ["near"])
+  expect won(draw, "14721", 1) == (25_000, ["last4"])
+  expect won(draw, "09921", 1) == (750, ["last2", "first1"])
+  expect won(draw, "88311", 1) == (100_150, ["second", "last1"])
+  expect won(draw, "47210", 17) == (0, [])
+}
+
+test "neighbors wrap around only if the plan says so" {
+  header = "digits 3\ndrawn n\n"
+  expect won(draw_of(header + "prize p 1 neighbors of n", "n 000"), "999", no_series) == (0, [])
+  expect won(draw_of(header + "prize p 1 wrapping neighbors of n", "n 000"), "999", no_series)
+    == (100, ["p"])
+}
+
+test "of equal prizes that don't combine, the one that's written first is paid" {
+  draw = draw_of("digits 2\ndrawn n\nprize z 1 last 1 of n\nprize a 1 first 1 of n", "n 12")
+  expect won(draw, "12", no_series) == (100, ["z"])
+}
+
+test "a bad scan isn't taken for a losing ticket" {
+  draw = draw_of(coupon_plan, coupon_results)
+  expect check_ticket(draw, "4721", 17) fails :wrong_length(5)
+  expect check_ticket(draw, "O4721", 17) fails :not_digits
+  expect check_ticket(draw, "04721", each(no_series, 56)) fails :no_such_series(55)
+}
+
+test "winnings that don't fit in 64 bits are refused" {
+  draw = draw_of(
+    """
+      digits 1
+      drawn n
+      prize huge 92233720368547758.07 full of n
+      prize cent 0.01 full of n
+      combine all
+      """,
+    "n 7",
+  )
+  expect check_ticket(draw, "7", no_series) fails :too_large
+}

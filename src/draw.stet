@@ -1,0 +1,99 @@
+// Reads a draw's results, and applies them to a plan's prizes.
+
+import ./lines { Line, Mistake, missing_line, only_line, read_lines }
+import ./payout { Offer, is_most_valuable_first }
+import ./plan { Plan }
+import ./tickets { Format, Number, Series, Ticket, no_series, ten_to }
+
+// One number that was drawn. Its series may be left out if no prize needs it.
+pub data Drawn { number: Number, series: Series? }
+
+// One draw's results, with its own copy of the plan.
+pub type Draw {
+  pub readonly plan: Plan,
+  pub readonly results: List<Drawn>,
+  // There's one for each of the plan's prizes.
+  pub readonly offers: List<Offer>,
+}
+  claim are_complete(@results, @plan)
+  claim @offers.size == @plan.prizes.size
+  claim every id in 0..@offers.size { @offers[id] == offer_for(@plan, @results, id) }
+  claim is_most_valuable_first(@offers)
+
+spec fn are_complete(results: [Drawn], plan: Plan) -> Bool {
+  results.size == plan.extractions.size
+    and (every drawn in results { drawn.number < ten_to(plan.format.digits) })
+    and every prize in plan.prizes {
+      if prize.needs_series { results[prize.extraction].series is not none }
+    }
+}
+
+pub fn Draw.read(plan: Plan, text: [u8]) -> Draw fails Mistake {
+  claim if succeeds { identical(result.plan, plan) }
+
+  all_lines = read_lines(text)
+  for line in all_lines {
+    if not plan.extractions.has(line.keyword) {
+      fail line.mistake("'{line.keyword}' isn't a drawn number")
+    }
+  }
+
+  var results = List<Drawn>()
+  for extraction, name in plan.extractions {
+    line = only_line(all_lines, name) else fail missing_line(name)
+    drawn = read_drawn(line, plan.format)
+    if drawn.series is none
+        and plan.prizes.any(prize => prize.extraction == extraction and prize.needs_series) {
+      fail line.mistake("a prize needs the series of '{name}'")
+    }
+
+    results.push(drawn)
+  }
+
+  offers = List.filled_by(plan.prizes.size, id => offer_for(plan, results, id))
+  Draw { plan, results, offers }
+}
+
+fn read_drawn(line: Line, format: Format) -> Drawn {
+  claim if succeeds { result.number < ten_to(format.digits) }
+
+  if line.arguments is not [_] | [_, "series", _] {
+    fail line.mistake("expected '{line.keyword} NUMBER [series SERIES]'")
+  }
+
+  number = format.read_number(line.arguments[0]) catch _ {
+    fail line.mistake("expected a number of {format.digits} digits, not '{line.arguments[0]}'")
+  }
+
+  word = line.arguments.get(2) else return Drawn { number, series: none }
+  if format.last_series == no_series { fail line.mistake("the plan has no series") }
+  Drawn { number, series: line.read_count(word, format.last_series) }
+}
+
+fn offer_for(plan: Plan, results: [Drawn], id: Size) -> Offer {
+  proved require id < plan.prizes.size, are_complete(results, plan)
+
+  prize = plan.prizes[id]
+  drawn = results[prize.extraction]
+  Offer {
+    prize: id,
+    cents: prize.cents,
+    numbers: prize.rule.winning_numbers(plan.format.digits, drawn.number),
+    series: if prize.needs_series { drawn.series } else { none },
+  }
+}
+
+// Says whether a ticket matches one of the plan's prizes, straight from the plan and the results.
+pub spec fn Draw.matches(self, ticket: Ticket, id: Int) -> Bool {
+  prize = @plan.prizes.get(id) else return false
+  drawn = @results.get(prize.extraction) else return false
+  prize.rule.accepts(@plan.format.digits, drawn.number, ticket.number)
+    and (not prize.needs_series or drawn.series == ticket.series)
+}
+
+// Each offer is worth what the plan says, and goes to exactly the tickets that match its prize.
+pub proof fn offers_follow_the_plan(draw: Draw, ticket: Ticket, id: Size) {
+  require id < draw.offers.size, ticket.number < ten_to(draw.plan.format.digits)
+  claim draw.offers[id].prize == id and draw.offers[id].cents == draw.plan.prizes[id].cents
+  claim draw.offers[id].matches(ticket.number, ticket.series) == draw.matches(ticket, id)
+}

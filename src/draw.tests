@@ -1,0 +1,40 @@
+const with_series = """
+  digits 5
+  series 55
+  drawn main extra
+  prize bonus 9 full of main with series
+  prize second 1 full of extra
+  """
+
+fn refusal(plan_text: Str, results: Str) -> Text {
+  plan = Plan.compile(plan_text)
+  _ = Draw.read(plan, results) catch mistake { return "{mistake.line}: {mistake.message}" }
+  "accepted"
+}
+
+test "results are found by name, in any order" {
+  draw = Draw.read(Plan.compile(with_series), "extra 00009\nmain 04721 series 017\n")
+  expect draw.results == [Drawn { number: 4721, series: 17 }, Drawn { number: 9, series: none }]
+}
+
+test "a series that no prize needs is ignored" {
+  draw = Draw.read(Plan.compile(with_series), "main 04721 series 17\nextra 00009 series 3")
+  expect draw.offers.map(offer => offer.series) == [17, none]
+}
+
+test "a bad draw is refused" {
+  for (results, message) in [
+    ("main 04721 series 17", "0: there's no 'extra' line"),
+    ("other 04721", "1: 'other' isn't a drawn number"),
+    ("main 04721 series 1\nmain 04721 series 1", "2: 'main' is given twice"),
+    ("main 04721", "1: a prize needs the series of 'main'"),
+    ("main 04721 17", "1: expected 'main NUMBER [series SERIES]'"),
+    ("main 4721 series 17", "1: expected a number of 5 digits, not '4721'"),
+    ("main 04721 series 56", "1: expected a number from 1 to 55, not '56'"),
+  ] {
+    expect refusal(with_series, results) == message
+  }
+
+  expect refusal("digits 1\ndrawn n\nprize p 1 full of n", "n 1 series 1")
+    == "1: the plan has no series"
+}
