@@ -9,6 +9,7 @@ import ./src/draw { Draw }
 import ./src/lines { Mistake }
 import ./src/payout { Cents, paid_offers, total_cents }
 import ./src/plan { Plan }
+import ./src/speech
 import ./src/tickets { Refusal }
 
 // Pass this as the series when the plan has none.
@@ -21,6 +22,8 @@ pub data Winnings {
   cents: Cents,
   // The most valuable is first.
   awards: List<Award>,
+  // What to read aloud, in Spanish and UTF-8.
+  speech: Text,
 }
 
 // Compiles a prize plan from its text. The plan doesn't refer to the text afterward.
@@ -31,13 +34,21 @@ export fn read_draw(plan: Plan, text: [u8]) -> Draw fails Mistake { Draw.read(pl
 
 // Works out what a ticket won. Pass its number as it's printed, with any leading zeros.
 export fn check_ticket(draw: Draw, number: [u8], series: Int) -> Winnings fails Refusal {
+  // The amount is spoken first.
+  claim if succeeds {
+    speech.opens_with_amount(result.speech, speech.amount(result.cents))
+  }
+
   ticket = draw.plan.format.read_ticket(number, series)
   paid = paid_offers(draw.offers, draw.plan.combinations, ticket)
+  cents = total_cents(paid) else fail :too_large
+  prizes = paid.map(offer => draw.plan.prizes[offer.prize])
   Winnings {
-    cents: total_cents(paid) else fail :too_large,
-    awards: paid.map(offer => Award {
-      name: draw.plan.prizes[offer.prize].name,
-      cents: offer.cents,
-    }),
+    cents,
+    awards: prizes.map(prize => Award { name: prize.name, cents: prize.cents }),
+    speech: speech.ticket(cents, prizes),
   }
 }
+
+// Returns what to read aloud for a refusal, in Spanish and UTF-8.
+export fn refusal_speech(refusal: Refusal) -> Text { speech.refusal(refusal) }

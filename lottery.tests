@@ -51,3 +51,12 @@ test "winnings that don't fit in 64 bits are refused" {
   )
   expect check_ticket(draw, "7", no_series) fails :too_large
 }
+
+test "the amount is spoken first, even when it's nothing" {
+  draw = draw_of(coupon_plan, coupon_results)
+  expect check_ticket(draw, "55555", 1).speech == "Cero euros. Sin premio."
+  expect check_ticket(draw, "55521", 1).speech == "Seis euros. Por las dos últimas cifras."
+  expect check_ticket(draw, "04521", 1).speech
+    == "Doce euros en total. "
+      + "Seis euros por las dos últimas cifras. Seis euros por las dos primeras cifras."
+}

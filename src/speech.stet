@@ -1,0 +1,73 @@
+// The sentences that a vendor hears. They have no digits, symbols or text from the plan.
+
+import ./payout { Cents }
+import ./plan { Prize }
+import ./spanish { euros }
+import ./tickets { Refusal, no_series }
+
+// The first sentence is the amount, with no other number in it.
+pub spec fn opens_with_amount(speech: [u8], amount_words: [u8]) -> Bool {
+  speech.starts_with(amount_words + ". ") or speech.starts_with(amount_words + " en total. ")
+}
+
+pub fn amount(cents: Cents) -> Text { capitalized(euros(cents)) }
+
+// Gives the amount, and then the prizes that make it up.
+pub fn ticket(cents: Cents, paid: [Prize]) -> Text {
+  claim opens_with_amount(result, amount(cents))
+
+  match paid {
+    [] => amount(cents) + ". Sin premio."
+    [prize] => amount(cents) + ". Por {reason(prize)}."
+    else => {
+      parts = paid.map(prize => "{amount(prize.cents)} por {reason(prize)}.")
+      amount(cents) + " en total. " + parts.join(" ")
+    }
+  }
+}
+
+// No refusal begins with an amount, so none can be mistaken for an answer.
+pub fn refusal(why: Refusal) -> Text {
+  match why {
+    :not_digits => "Número no válido. Solo puede tener cifras."
+    :wrong_length(1) => "Número no válido. Debe tener una cifra."
+    :wrong_length(digits) => "Número no válido. Debe tener {spanish.number(digits)} cifras."
+    :no_such_series(last) if last == no_series => "Serie no válida. Este sorteo no tiene series."
+    :no_such_series(last) => "Serie no válida. Van de la uno a la {spanish.number(last)}."
+    :too_large => "El importe es demasiado grande para calcularlo."
+  }
+}
+
+fn reason(prize: Prize) -> Text {
+  matched: Text = match prize.rule {
+    :full => "el número completo"
+    :first(1) => "la primera cifra"
+    :first(count) => "las {spanish.number(count)} primeras cifras"
+    :last(1) => "la última cifra"
+    :last(count) => "las {spanish.number(count)} últimas cifras"
+    :neighbors | :wrapping_neighbors => "el número anterior o posterior"
+  }
+
+  series = if prize.needs_series { " y la serie" } else { "" }
+  "{matched}{series}{which_extraction(prize.extraction)}"
+}
+
+const ordinals_from_second: [Str; 9] = [
+  "segunda", "tercera", "cuarta", "quinta", "sexta", "séptima", "octava", "novena", "décima",
+]
+
+// The first drawn number is the main one, which goes without saying.
+fn which_extraction(extraction: Size) -> Text {
+  if extraction == 0 { return "" }
+  if ordinals_from_second.get(extraction - 1) is some(ordinal) {
+    return " de la {ordinal} extracción"
+  }
+
+  " de la extracción {spanish.number(extraction + 1)}"
+}
+
+// No number in Spanish begins with an accented letter.
+fn capitalized(words: Str) -> Text {
+  initial = words.first_bytes(1)
+  "{initial.upper_ascii()}{words.trim_prefix(initial)}"
+}
