@@ -1,0 +1,106 @@
+// A small stand-in for the vendor's program. It takes a scan from its arguments, and prints what
+// the real one would speak and pay.
+#include "lottery.h"
+
+#include <ctype.h>
+#include <errno.h>
+#include <inttypes.h>
+#include <stdio.h>
+#include <stdlib.h>
+#include <string.h>
+
+enum { ANSWERED = 0, REFUSED = 1, BAD_SETUP = 2 };
+
+static _Noreturn void exit_with_usage(void) {
+  fputs("usage: vendor PLAN DRAW NUMBER [SERIES]\n", stderr);
+  exit(BAD_SETUP);
+}
+
+static _Noreturn void exit_with_errno(const char *path) {
+  perror(path);
+  exit(BAD_SETUP);
+}
+
+static _Noreturn void exit_with_mistake(const char *path, lottery_Mistake *mistake) {
+  fputs(path, stderr);
+  if (mistake->line > 0) fprintf(stderr, ":%" PRId64, mistake->line);
+  fprintf(stderr, ": %.*s\n", (int)mistake->message.size, mistake->message.data);
+  lottery_drop_Mistake(mistake);
+  exit(BAD_SETUP);
+}
+
+// The caller frees the data.
+static lottery_Bytes read_file(const char *path) {
+  FILE *file = fopen(path, "rb");
+  if (!file) exit_with_errno(path);
+
+  uint8_t *data = NULL;
+  size_t size = 0;
+  while (!feof(file)) {
+    data = realloc(data, size + BUFSIZ);
+    if (!data) exit_with_errno(path);
+    size += fread(data + size, 1, BUFSIZ, file);
+    if (ferror(file)) exit_with_errno(path);
+  }
+
+  fclose(file);
+  return (lottery_Bytes){data, size};
+}
+
+static lottery_Draw load_draw(const char *plan_path, const char *draw_path) {
+  lottery_Bytes text = read_file(plan_path);
+  lottery_PlanOrMistake plan = lottery_compile_plan(text);
+  free((void *)text.data);
+  if (plan.kind == lottery_PlanOrMistake_failed) exit_with_mistake(plan_path, &plan.failed);
+
+  text = read_file(draw_path);
+  lottery_DrawOrMistake draw = lottery_read_draw(&plan.ok, text);
+  free((void *)text.data);
+  lottery_drop_Plan(&plan.ok);
+  if (draw.kind == lottery_DrawOrMistake_failed) exit_with_mistake(draw_path, &draw.failed);
+  return draw.ok;
+}
+
+static lottery_Bytes bytes(const char *text) {
+  return (lottery_Bytes){(const uint8_t *)text, strlen(text)};
+}
+
+static int64_t parse_series(const char *text) {
+  if (!text) return lottery_no_series;
+
+  char *end;
+  errno = 0;
+  int64_t series = strtoll(text, &end, 10);
+  if (!isdigit((unsigned char)*text) || *end || errno) exit_with_usage();
+  return series;
+}
+
+// The library's text has no zero byte after it.
+static void speak(lottery_Text speech) { printf("say: %.*s\n", (int)speech.size, speech.data); }
+
+static int refuse(const lottery_Refusal *refusal) {
+  lottery_Text speech = lottery_refusal_speech(refusal);
+  speak(speech);
+  lottery_drop_Text(&speech);
+  return REFUSED;
+}
+
+static int check_ticket(const lottery_Draw *draw, const char *number, const char *series) {
+  lottery_WinningsOrRefusal won = lottery_check_ticket(draw, bytes(number), parse_series(series));
+  if (won.kind == lottery_WinningsOrRefusal_failed) return refuse(&won.failed);
+
+  speak(won.ok.speech);
+  printf("pay: %" PRId64 " cents\n", won.ok.cents);
+  lottery_drop_Winnings(&won.ok);
+  return ANSWERED;
+}
+
+int main(int argc, char **argv) {
+  if (argc != 4 && argc != 5) exit_with_usage();
+  char *number = argv[3], *series = argv[4];  // The series is NULL if it's left out.
+
+  lottery_Draw draw = load_draw(argv[1], argv[2]);
+  int status = check_ticket(&draw, number, series);
+  lottery_drop_Draw(&draw);
+  return status;
+}

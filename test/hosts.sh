@@ -1,0 +1,39 @@
+#!/bin/sh
+set -eu
+# Builds the library and its C caller, with sanitizers, and checks what the caller prints.
+
+work=$(mktemp -d)
+trap 'rm -rf "$work"' EXIT
+
+stet build --lib c lottery.stet -o "$work/c"
+cc -g -Wall -Wextra -Werror -fsanitize=address,undefined -fno-sanitize-recover=all \
+  -iquote "$work/c" hosts/c/vendor.c "$work/c/lottery_rt.c" "$work/c/liblottery.a" \
+  -pthread -o "$work/vendor"
+
+# Usage: expect STATUS OUTPUT ARGUMENT...
+expect() {
+  wanted=$(printf '%s %b' "$1" "$2")
+  shift 2
+  status=0
+  output=$("$work/vendor" "$plan" "$draw" "$@" 2>&1) || status=$?
+  if [ "$status $output" != "$wanted" ]; then
+    printf 'vendor %s\nwanted: %s\ngot: %s\n' "$*" "$wanted" "$status $output" >&2
+    exit 1
+  fi
+}
+
+plan=examples/coupon.plan draw=examples/coupon.draw
+expect 0 'say: Treinta y cinco mil euros. Por el número completo.\npay: 3500000 cents' 04721 18
+expect 0 'say: Cero euros. Sin premio.\npay: 0 cents' 55555 017
+expect 1 'say: Número no válido. Debe tener cinco cifras.' 4721 17
+expect 1 'say: Número no válido. Solo puede tener cifras.' "$(printf '047\3771')" 17
+expect 1 'say: Serie no válida. Van de la uno a la cincuenta y cinco.' 04721
+
+plan=$work/plan draw=$work/draw
+printf 'digits 3\ndrawn n\nprize p 1 last 4 of n\n' > "$plan"
+: > "$draw"
+expect 2 "$plan:3: expected a number from 1 to 3, not '4'" 007
+printf 'digits 3\ndrawn n\nprize p 1 last 2 of n\n' > "$plan"
+expect 2 "$draw: there's no 'n' line" 007
+echo 'n 907' > "$draw"
+expect 0 'say: Un euro. Por las dos últimas cifras.\npay: 100 cents' 007
