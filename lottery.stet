@@ -5,6 +5,8 @@
 
 must only panic explicitly
 
+import ./src/blocks { Block }
+import ./src/counting
 import ./src/draw { Draw }
 import ./src/lines { Mistake }
 import ./src/payout { Cents, paid_offers, total_cents }
@@ -22,6 +24,19 @@ pub data Winnings {
   cents: Cents,
   // The most valuable is first.
   awards: List<Award>,
+  // What to read aloud, in Spanish and UTF-8.
+  speech: Text,
+}
+
+// Every number from the first to the last, in every series from the first to the last. Both ends
+// are included, and the numbers are as they're printed.
+pub data TicketRange { first_number: [u8], last_number: [u8], first_series: Int, last_series: Int }
+
+pub data Total {
+  cents: Cents,
+  tickets: Int,
+  // How many of the tickets won something.
+  winners: Int,
   // What to read aloud, in Spanish and UTF-8.
   speech: Text,
 }
@@ -47,6 +62,34 @@ export fn check_ticket(draw: Draw, number: [u8], series: Int) -> Winnings fails 
     cents,
     awards: prizes.map(prize => Award { name: prize.name, cents: prize.cents }),
     speech: speech.ticket(cents, prizes),
+  }
+}
+
+// Adds up what a range of tickets won, by counting them and not by checking each.
+export fn total_range(draw: Draw, range: TicketRange) -> Total fails Refusal {
+  // The amount is spoken first.
+  claim if succeeds {
+    speech.opens_with_amount(result.speech, speech.amount(result.cents))
+  }
+
+  first = draw.plan.format.read_ticket(range.first_number, range.first_series)
+  last = draw.plan.format.read_ticket(range.last_number, range.last_series)
+  if first.number > last.number or first.series > last.series { fail :backward_range }
+
+  block = Block {
+    first: first.number,
+    last: last.number,
+    shared_digits: 0,
+    first_series: first.series,
+    last_series: last.series,
+  }
+
+  tally = counting.tally(draw.offers, draw.plan.combinations, block) else fail :too_large
+  Total {
+    cents: tally.cents,
+    tickets: block.tickets(),
+    winners: tally.winners,
+    speech: speech.range(tally.cents, tally.winners, block.tickets()),
   }
 }
 

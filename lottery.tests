@@ -60,3 +60,52 @@ test "the amount is spoken first, even when it's nothing" {
     == "Doce euros en total. "
       + "Seis euros por las dos últimas cifras. Seis euros por las dos primeras cifras."
 }
+
+fn total(
+  draw: Draw,
+  first_number: Str,
+  last_number: Str,
+  first_series: Int,
+  last_series: Int,
+) -> Total {
+  total_range(draw, TicketRange { first_number, last_number, first_series, last_series })
+}
+
+test "a range is totaled, with both of its ends" {
+  draw = draw_of(coupon_plan, coupon_results)
+
+  // Each series has the top prize, two neighbors and seven of `first2`, and one has the bonus.
+  both = total(draw, "04720", "04729", 17, 18)
+  expect both.cents == 2 * (35_000_00 + 2 * 500_00 + 7 * 6_00) + 500_000_00
+  expect (both.winners, both.tickets) == (20, 20)
+  expect total(draw, "55520", "55529", 1, 1).speech
+    == "Seis euros en total. Un cupón premiado de diez."
+}
+
+test "a bad range is refused" {
+  draw = draw_of(coupon_plan, coupon_results)
+  expect total(draw, "99999", "00000", 1, 1) fails :backward_range
+  expect total(draw, "00000", "99999", 2, 1) fails :backward_range
+  expect total(draw, "0", "99999", 1, 1) fails :wrong_length(5)
+  expect total(draw, "00000", "9999x", 1, 1) fails :not_digits
+  expect total(draw, "00000", "99999", 1, 56) fails :no_such_series(55)
+}
+
+test "the largest lottery is totaled by counting, or refused if that doesn't fit in 64 bits" {
+  header = "digits 12\nseries 999999\ndrawn n\nprize top 1000 full of n with series\n"
+  results = "n 000000000007 series 999999"
+  winners = 100_000_000_000 * 999_999
+
+  fits = total(
+    draw_of(header + "prize p 0.92 last 1 of n", results),
+    "000000000000",
+    "999999999999",
+    1,
+    999_999,
+  )
+  expect (fits.cents, fits.winners, fits.tickets)
+    == (92 * (winners - 1) + 1000_00, winners, 10 * winners)
+
+  too_rich = draw_of(header + "prize p 0.93 last 1 of n", results)
+  expect total(too_rich, "000000000000", "999999999999", 1, 999_999) fails :too_large
+}

@@ -8,11 +8,11 @@ pub type Rule = full | first(Digits) | last(Digits) | neighbors | wrapping_neigh
 // A set of ticket numbers, in a form that can be counted without listing them.
 pub type Numbers =
   // From the first number to the second, both included.
-  | between(Int, Int)
+  | between(Number, Number)
   // Those whose last few digits have this value.
-  | ending(Digits, Int)
-  // The one before the drawn number and the one after it. Either may be one that no ticket has.
-  | either(Int, Int)
+  | ending(Digits, Number)
+  // Just these two.
+  | either(Number, Number)
 
 // What each rule means, in a lottery whose numbers have this many digits.
 pub spec fn Rule.accepts(self, digits: Int, drawn: Int, number: Int) -> Bool {
@@ -48,6 +48,8 @@ pub fn Rule.winning_numbers(self, digits: Digits, drawn: Number) -> Numbers {
       :between(low, low + size - 1)
     }
     :last(count) => :ending(count, drawn % ten_to(count))
+    :neighbors if drawn == 0 => :between(1, 1)
+    :neighbors if drawn == highest => :between(highest - 1, highest - 1)
     :wrapping_neighbors if drawn == 0 => :either(highest, 1)
     :wrapping_neighbors if drawn == highest => :either(highest - 1, 0)
     :neighbors | :wrapping_neighbors => :either(drawn - 1, drawn + 1)

@@ -2,7 +2,7 @@
 
 import ./payout { Cents }
 import ./plan { Prize }
-import ./spanish { euros }
+import ./spanish { Count, euros }
 import ./tickets { Refusal, no_series }
 
 // The first sentence is the amount, with no other number in it.
@@ -26,6 +26,19 @@ pub fn ticket(cents: Cents, paid: [Prize]) -> Text {
   }
 }
 
+// Gives a range's total, and then how many of its tickets won.
+pub fn range(cents: Cents, winners: Count, tickets: Count) -> Text {
+  claim opens_with_amount(result, amount(cents))
+
+  won: Text = if winners == 0 {
+    "Ningún cupón premiado"
+  } else {
+    capitalized(spanish.counted(winners, "cupón premiado", "cupones premiados"))
+  }
+
+  amount(cents) + " en total. {won} de {spanish.number(tickets)}."
+}
+
 // No refusal begins with an amount, so none can be mistaken for an answer.
 pub fn refusal(why: Refusal) -> Text {
   match why {
@@ -34,6 +47,7 @@ pub fn refusal(why: Refusal) -> Text {
     :wrong_length(digits) => "Número no válido. Debe tener {spanish.number(digits)} cifras."
     :no_such_series(last) if last == no_series => "Serie no válida. Este sorteo no tiene series."
     :no_such_series(last) => "Serie no válida. Van de la uno a la {spanish.number(last)}."
+    :backward_range => "Rango no válido. Debe ir de menor a mayor."
     :too_large => "El importe es demasiado grande para calcularlo."
   }
 }

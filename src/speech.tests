@@ -13,12 +13,19 @@ test reason_for {
   :neighbors, 10, false => "el número anterior o posterior de la extracción once"
 }
 
+test range {
+  0, 0, 10      => "Cero euros en total. Ningún cupón premiado de diez."
+  600, 1, 21    => "Seis euros en total. Un cupón premiado de veintiuno."
+  2100, 21, 100 => "Veintiún euros en total. Veintiún cupones premiados de cien."
+}
+
 test refusal {
   :not_digits         => "Número no válido. Solo puede tener cifras."
   :wrong_length(1)    => "Número no válido. Debe tener una cifra."
   :wrong_length(5)    => "Número no válido. Debe tener cinco cifras."
   :no_such_series(0)  => "Serie no válida. Este sorteo no tiene series."
   :no_such_series(21) => "Serie no válida. Van de la uno a la veintiuno."
+  :backward_range     => "Rango no válido. Debe ir de menor a mayor."
   :too_large          => "El importe es demasiado grande para calcularlo."
 }
 

@@ -23,6 +23,8 @@ pub type Refusal =
   | wrong_length(Digits)
   // It holds the last series, or 0 if the lottery has none.
   | no_such_series(Series)
+  // A range's numbers or series run from high to low.
+  | backward_range
   // The amount is more cents than 64 bits can hold.
   | too_large
 

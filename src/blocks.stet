@@ -1,0 +1,107 @@
+// A block is a set of tickets that can be counted, and split, without listing them.
+
+import ./payout { Offer }
+import ./tickets { Digits, Number, Series, max_digits, ten_to }
+
+// The numbers from `first` up to `last` that end in the same few digits as `first`, in each of a
+// run of series. A block is never empty.
+pub data Block {
+  first: Number,
+  last: Number,
+  shared_digits: Digits,
+  first_series: Series,
+  last_series: Series,
+} where first <= last and first_series <= last_series
+
+// The distance from each of the block's numbers to the next.
+pub fn Block.step(self) -> Int { ten_to(@shared_digits) }
+
+pub fn Block.tickets(self) -> Int {
+  ((@last - @first) / @step() + 1) * (@last_series - @first_series + 1)
+}
+
+// Returns false only if none of the block's tickets matches the offer.
+pub fn Block.may_match(self, offer: Offer) -> Bool {
+  if offer.series is some(series) and not @first_series <= series <= @last_series { return false }
+  match offer.numbers {
+    :between(low, high) => @has_number_between(low, high)
+    :either(a, b) => @has_number_between(a, a) or @has_number_between(b, b)
+    :ending(digits, value) if digits <= @shared_digits => @first % ten_to(digits) == value
+    :ending(_, value) => @first % @step() == value % @step()
+  }
+}
+
+// Splits the block where the offers tell its tickets apart. Returns no parts if they don't, and
+// then each offer matches all of the block's tickets or none of them.
+//
+// Endings come first, because a full match or a neighbor then falls in just one of the parts. Each
+// cut is the middle one of those that are left, which keeps the splitting shallow.
+pub fn Block.split(self, offers: [Offer]) -> List<Block> {
+  if offers.any(offer => offer.numbers is :ending(digits, _) and digits > @shared_digits) {
+    return @split_by_next_digit()
+  }
+
+  if middle_cut(offers.flat_map(number_cuts), @first, @last) is some(cut) {
+    return @split_at_number(cut)
+  }
+
+  cut = middle_cut(offers.flat_map(series_cuts), @first_series, @last_series) else return []
+  [Block { ..self, last_series: cut - 1 }, Block { ..self, first_series: cut }]
+}
+
+fn Block.split_by_next_digit(self) -> List<Block> {
+  require @shared_digits < max_digits
+
+  var parts = List<Block>()
+  for steps in 0..10 {
+    first = @first + steps * @step()
+    if first <= @last {
+      parts.push(Block { ..self, first, shared_digits: @shared_digits + 1 })
+    }
+  }
+
+  parts
+}
+
+fn Block.split_at_number(self, cut: Number) -> List<Block> {
+  require @first < cut <= @last
+
+  below = Block { ..self, last: cut - 1 }
+  first = @next_from(cut)
+  if first <= @last { [below, Block { ..self, first }] } else { [below] }
+}
+
+// A cut is a number that may not match as the one before it does.
+fn number_cuts(offer: Offer) -> List<Int> {
+  match offer.numbers {
+    :between(low, high) => [low, high + 1]
+    :either(a, b) => [a, a + 1, b, b + 1]
+    :ending(_, _) => []
+  }
+}
+
+fn series_cuts(offer: Offer) -> List<Int> {
+  if offer.series is some(series) { [series, series + 1] } else { [] }
+}
+
+fn middle_cut(cuts: [Int], first: Int, last: Int) -> Int? {
+  claim if result is some(cut) {
+    first < cut <= last
+  } else {
+    every cut in cuts { not first < cut <= last }
+  }
+
+  inside = cuts.filter(cut => first < cut <= last).sorted()
+  inside.get(inside.size / 2)
+}
+
+fn Block.has_number_between(self, low: Int, high: Int) -> Bool {
+  low <= @last and @next_from(max(low, @first)) <= min(high, @last)
+}
+
+// Steps from `first` until it reaches or passes a number. That may be beyond `last`.
+fn Block.next_from(self, number: Number) -> Int {
+  require @first <= number
+
+  @first + (number - @first).ceil_div(@step()) * @step()
+}
