@@ -29,6 +29,10 @@ expect 1 'say: Número no válido. Debe tener cinco cifras.' 4721 17
 expect 1 'say: Número no válido. Solo puede tener cifras.' "$(printf '047\3771')" 17
 expect 1 'say: Serie no válida. Van de la uno a la cincuenta y cinco.' 04721
 
+expect 0 'say: Seis euros en total. Un cupón premiado de diez.\ntotal: 600 cents' 55520-55529 1
+expect 0 'say: Doce euros en total. Dos cupones premiados de dos.\ntotal: 1200 cents' 55521 1-2
+expect 1 'say: Rango no válido. Debe ir de menor a mayor.' 55529-55520 1
+
 plan=$work/plan draw=$work/draw
 printf 'digits 3\ndrawn n\nprize p 1 last 4 of n\n' > "$plan"
 : > "$draw"
@@ -37,3 +41,4 @@ printf 'digits 3\ndrawn n\nprize p 1 last 2 of n\n' > "$plan"
 expect 2 "$draw: there's no 'n' line" 007
 echo 'n 907' > "$draw"
 expect 0 'say: Un euro. Por las dos últimas cifras.\npay: 100 cents' 007
+expect 0 'say: Diez euros en total. Diez cupones premiados de mil.\ntotal: 1000 cents' 000-999

@@ -12,7 +12,7 @@
 enum { ANSWERED = 0, REFUSED = 1, BAD_SETUP = 2 };
 
 static _Noreturn void exit_with_usage(void) {
-  fputs("usage: vendor PLAN DRAW NUMBER [SERIES]\n", stderr);
+  fputs("usage: vendor PLAN DRAW NUMBER[-NUMBER] [SERIES[-SERIES]]\n", stderr);
   exit(BAD_SETUP);
 }
 
@@ -95,12 +95,38 @@ static int check_ticket(const lottery_Draw *draw, const char *number, const char
   return ANSWERED;
 }
 
+// Cuts "FIRST-LAST" down to FIRST, and returns LAST. A single value is both.
+static char *split_range(char *text) {
+  char *dash = text ? strchr(text, '-') : NULL;
+  if (!dash) return text;
+  *dash = '\0';
+  return dash + 1;
+}
+
+static int total_range(const lottery_Draw *draw, char *numbers, char *series) {
+  char *last_number = split_range(numbers), *last_series = split_range(series);
+  lottery_TicketRange range = {
+    .first_number = bytes(numbers),
+    .last_number = bytes(last_number),
+    .first_series = parse_series(series),
+    .last_series = parse_series(last_series),
+  };
+  lottery_TotalOrRefusal total = lottery_total_range(draw, &range);
+  if (total.kind == lottery_TotalOrRefusal_failed) return refuse(&total.failed);
+
+  speak(total.ok.speech);
+  printf("total: %" PRId64 " cents\n", total.ok.cents);
+  lottery_drop_Total(&total.ok);
+  return ANSWERED;
+}
+
 int main(int argc, char **argv) {
   if (argc != 4 && argc != 5) exit_with_usage();
   char *number = argv[3], *series = argv[4];  // The series is NULL if it's left out.
+  bool is_range = strchr(number, '-') || (series && strchr(series, '-'));
 
   lottery_Draw draw = load_draw(argv[1], argv[2]);
-  int status = check_ticket(&draw, number, series);
+  int status = is_range ? total_range(&draw, number, series) : check_ticket(&draw, number, series);
   lottery_drop_Draw(&draw);
   return status;
 }
