@@ -5,7 +5,7 @@
 
 must only panic explicitly
 
-import ./src/blocks { Block }
+import ./src/blocks { Block, sum_over }
 import ./src/counting
 import ./src/draw { Draw }
 import ./src/lines { Mistake }
@@ -49,6 +49,16 @@ export fn read_draw(plan: Plan, text: [u8]) -> Draw fails Mistake { Draw.read(pl
 
 // Works out what a ticket won. Pass its number as it's printed, with any leading zeros.
 export fn check_ticket(draw: Draw, number: [u8], series: Int) -> Winnings fails Refusal {
+  spec format = draw.plan.format
+  spec owed = draw.cents_for(value_of_digits(number, 10), series)
+
+  // Every ticket that exists gets an answer, if its amount fits, and the awards add up to it.
+  claim succeeds
+    == (format.has_number(number) and format.has_series(series) and owed <= Int.max_value())
+  claim if succeeds {
+    result.cents == owed and result.awards.sum(award => award.cents) == owed
+  }
+
   // The amount is spoken first.
   claim if succeeds {
     speech.opens_with_amount(result.speech, speech.amount(result.cents))
@@ -57,7 +67,7 @@ export fn check_ticket(draw: Draw, number: [u8], series: Int) -> Winnings fails 
   ticket = draw.plan.format.read_ticket(number, series)
   paid = paid_offers(draw.offers, draw.plan.combinations, ticket)
   cents = total_cents(paid) else fail :too_large
-  prizes = paid.map(offer => draw.plan.prizes[offer.prize])
+  prizes = draw.prizes_of(paid)
   Winnings {
     cents,
     awards: prizes.map(prize => Award { name: prize.name, cents: prize.cents }),
@@ -67,6 +77,26 @@ export fn check_ticket(draw: Draw, number: [u8], series: Int) -> Winnings fails 
 
 // Adds up what a range of tickets won, by counting them and not by checking each.
 export fn total_range(draw: Draw, range: TicketRange) -> Total fails Refusal {
+  spec format = draw.plan.format
+  spec low = value_of_digits(range.first_number, 10)
+  spec high = value_of_digits(range.last_number, 10)
+  spec owed = sum_over(low, high, range.first_series, range.last_series, (number, series) => {
+    draw.cents_for(number, series)
+  })
+
+  // The total is the sum of what check_ticket gives for each ticket.
+  claim if succeeds { result.cents == owed }
+
+  // Every range of tickets that exist gets an answer, if its amount fits.
+  claim succeeds
+    == (format.has_number(range.first_number)
+      and format.has_number(range.last_number)
+      and format.has_series(range.first_series)
+      and format.has_series(range.last_series)
+      and low <= high
+      and range.first_series <= range.last_series
+      and owed <= Int.max_value())
+
   // The amount is spoken first.
   claim if succeeds {
     speech.opens_with_amount(result.speech, speech.amount(result.cents))
@@ -84,6 +114,7 @@ export fn total_range(draw: Draw, range: TicketRange) -> Total fails Refusal {
     last_series: last.series,
   }
 
+  proof blocks.sum_of_whole_range(block, (number, series) => draw.cents_for(number, series))
   tally = counting.tally(draw.offers, draw.plan.combinations, block) else fail :too_large
   Total {
     cents: tally.cents,

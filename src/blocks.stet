@@ -24,7 +24,20 @@ pub spec fn Block.has(self, number: Int, series: Int) -> Bool {
     and @first_series <= series <= @last_series
 }
 
-// Adds up a value for each of the block's tickets, from its number and series.
+// Adds up a value for each ticket in a range, from its number and series.
+pub spec fn sum_over(
+  first: Int,
+  last: Int,
+  first_series: Int,
+  last_series: Int,
+  value: fn(Int, Int) -> Int,
+) -> Int {
+  range_list(first, last + 1).sum(number => {
+    range_list(first_series, last_series + 1).sum(series => value(number, series))
+  })
+}
+
+// Does the same for the block's tickets.
 pub spec fn Block.sum(self, value: fn(Int, Int) -> Int) -> Int { sum_from(self, @first, value) }
 
 spec fn sum_from(block: Block, number: Int, value: fn(Int, Int) -> Int) -> Int {
@@ -46,6 +59,8 @@ spec fn sum_series(number: Int, first: Int, last: Int, value: fn(Int, Int) -> In
 }
 
 pub fn Block.tickets(self) -> Int {
+  claim result >= 1
+
   ((@last - @first) / @step() + 1) * (@last_series - @first_series + 1)
 }
 

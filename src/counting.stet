@@ -2,20 +2,36 @@
 // same prizes. One ticket of each block is checked, and its winnings are multiplied by the count.
 // So the work depends on the plan, and not on how many tickets there are.
 
-import ./blocks { Block }
-import ./payout { Cents, Combination, Offer, paid_offers, total_cents }
-import ./tickets { Ticket }
+part proofs/counting
 
-pub data Tally { cents: Cents, winners: Int }
+import ./blocks { Block }
+import ./payout { Cents, Combination, Offer, cents_won, matched, paid_offers, total_cents }
+import ./tickets { Number, Series, Ticket }
+
+pub data Tally { cents: Cents, winners: Int } where 0 <= winners <= cents
+
+spec fn cents_in(offers: [Offer], combinations: [Combination], block: Block) -> Int {
+  block.sum((number, series) => cents_won(offers, combinations, number, series))
+}
+
+pub spec fn is_exact(tally: Tally?, cents: Int) -> Bool {
+  if tally is some(found) { found.cents == cents } else { cents > Int.max_value() }
+}
 
 // Returns none if the total doesn't fit in an Int.
 pub fn tally(offers: [Offer], combinations: [Combination], block: Block) -> Tally? {
+  claim is_exact(result, cents_in(offers, combinations, block))
+
   candidates = offers.filter(offer => block.may_match(offer))
+  proof candidates_are_enough(offers, candidates, combinations, block)
   parts = block.split(candidates)
   if parts.is_empty() { return tally_alike(candidates, combinations, block) }
 
+  proof parts_add_up(candidates, combinations, block, parts)
   var sum = Tally { cents: 0, winners: 0 }
-  for part in parts {
+  for at, part in parts {
+    invariant sum.cents == parts[..at].sum(done => cents_in(candidates, combinations, done))
+
     more = try tally(candidates, combinations, part)
     sum = Tally {
       cents: try sum.cents.checked_add(more.cents),
@@ -27,6 +43,10 @@ pub fn tally(offers: [Offer], combinations: [Combination], block: Block) -> Tall
 }
 
 fn tally_alike(offers: [Offer], combinations: [Combination], block: Block) -> Tally? {
+  proved require every offer in offers { block.is_alike_for(offer) }
+  claim is_exact(result, cents_in(offers, combinations, block))
+
+  proof alike_tickets_multiply(offers, combinations, block)
   sample = Ticket { number: block.first, series: block.first_series }
   cents = try total_cents(paid_offers(offers, combinations, sample))
   Tally {

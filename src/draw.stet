@@ -1,8 +1,8 @@
 // Reads a draw's results, and applies them to a plan's prizes.
 
 import ./lines { Line, Mistake, missing_line, only_line, read_lines }
-import ./payout { Offer, is_most_valuable_first }
-import ./plan { Plan }
+import ./payout { Offer, cents_won, is_most_valuable_first }
+import ./plan { Plan, Prize }
 import ./tickets { Format, Number, Series, Ticket, no_series, ten_to }
 
 // One number that was drawn. Its series may be left out if no prize needs it.
@@ -83,12 +83,27 @@ fn offer_for(plan: Plan, results: [Drawn], id: Size) -> Offer {
   }
 }
 
+pub fn Draw.prizes_of(self, offers: [Offer]) -> List<Prize> {
+  proved require every offer in offers { @offers.has(offer) }
+  claim result.sum(prize => prize.cents) == offers.sum(offer => offer.cents)
+
+  prove every offer in offers {
+    offer.prize < @plan.prizes.size and @plan.prizes[offer.prize].cents == offer.cents
+  }
+
+  offers.map(offer => @plan.prizes[offer.prize])
+}
+
 // Says whether a ticket matches one of the plan's prizes, straight from the plan and the results.
 pub spec fn Draw.matches(self, ticket: Ticket, id: Int) -> Bool {
   prize = @plan.prizes.get(id) else return false
   drawn = @results.get(prize.extraction) else return false
   prize.rule.accepts(@plan.format.digits, drawn.number, ticket.number)
     and (not prize.needs_series or drawn.series == ticket.series)
+}
+
+pub spec fn Draw.cents_for(self, number: Int, series: Int) -> Int {
+  cents_won(@offers, @plan.combinations, number, series)
 }
 
 // Each offer is worth what the plan says, and goes to exactly the tickets that match its prize.

@@ -1,7 +1,7 @@
 // Which of the prizes that a ticket matches are paid, and what they add up to.
 
 import ./rules { Numbers }
-import ./tickets { Series, Ticket }
+import ./tickets { Series, Ticket, max_digits, max_series }
 
 pub type Cents = Int where 0 <= it
 
@@ -60,6 +60,8 @@ pub fn paid_offers(offers: [Offer], combinations: [Combination], ticket: Ticket)
     }
   }
 
+  claim result == chosen(matched(offers, ticket.number, ticket.series), combinations)
+
   var kept = List<Offer>()
   for offer in offers {
     if offer.matches(ticket.number, ticket.series)
@@ -69,6 +71,30 @@ pub fn paid_offers(offers: [Offer], combinations: [Combination], ticket: Ticket)
   }
 
   kept
+}
+
+// What a ticket is paid in all. Claims can add this up over any number of tickets.
+pub spec fn cents_won(
+  offers: [Offer],
+  combinations: [Combination],
+  number: Int,
+  series: Int,
+) -> Int {
+  claim result >= 0
+
+  chosen(matched(offers, number, series), combinations).sum(offer => offer.cents)
+}
+
+pub spec fn matched(offers: [Offer], number: Int, series: Int) -> [Offer] {
+  if not (0 <= number < pow10(max_digits) and 0 <= series <= max_series) { return [] }
+  offers.filter(offer => offer.matches(number, series))
+}
+
+spec fn chosen(offers: [Offer], combinations: [Combination]) -> [Offer] {
+  last = offers.last() else return []
+  earlier = chosen(offers[..offers.size - 1], combinations)
+  combines = every paid in earlier { can_combine(combinations, paid.prize, last.prize) }
+  if combines { earlier + [last] } else { earlier }
 }
 
 // Returns none if the sum doesn't fit in an Int.

@@ -46,11 +46,19 @@ pub table ten_to(exponent: Digits) -> Int {
 
 claim every exponent: Digits { ten_to(exponent) == pow10(exponent) }
 
+pub spec fn Format.has_number(self, text: [u8]) -> Bool {
+  text.size == @digits and every byte in text { '0' <= byte <= '9' }
+}
+
+pub spec fn Format.has_series(self, series: Int) -> Bool {
+  1 <= series <= @last_series or series == 0 and @last_series == 0
+}
+
 // A short number is refused and not padded with zeros, since it may be a scan that lost a digit.
 pub fn Format.read_number(self, text: [u8]) -> Number fails Refusal {
   claim if succeeds { text.size == @digits and text.parse_digits(10) == result }
   claim if succeeds { result < ten_to(@digits) }
-  claim succeeds == (text.size == @digits and every byte in text { '0' <= byte <= '9' })
+  claim succeeds == @has_number(text)
 
   if not text.all(byte => byte.is_digit()) { fail :not_digits }
   if text.size != @digits { fail :wrong_length(@digits) }
@@ -65,7 +73,7 @@ proof fn digits_limit_value(text: [u8]) {
 
 pub fn Format.check_series(self, series: Int) -> Series fails Refusal {
   claim if succeeds { result == series }
-  claim succeeds == (1 <= series <= @last_series or series == 0 and @last_series == 0)
+  claim succeeds == @has_series(series)
 
   exists = if @last_series == no_series { series == no_series } else { 1 <= series <= @last_series }
   if not exists { fail :no_such_series(@last_series) }

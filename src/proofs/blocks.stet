@@ -220,18 +220,6 @@ pub proof fn sum_of_whole_range(block: Block, value: fn(Int, Int) -> Int) {
   rest_of_whole_range(block, block.first, value)
 }
 
-pub spec fn sum_over(
-  first: Int,
-  last: Int,
-  first_series: Int,
-  last_series: Int,
-  value: fn(Int, Int) -> Int,
-) -> Int {
-  range_list(first, last + 1).sum(number => {
-    range_list(first_series, last_series + 1).sum(series => value(number, series))
-  })
-}
-
 proof fn rest_of_whole_range(block: Block, from: Int, value: fn(Int, Int) -> Int) {
   require block.shared_digits == 0
   decreases max(block.last + 1 - from, 0)
