@@ -9,7 +9,7 @@ import ./src/blocks { Block, sum_over }
 import ./src/counting
 import ./src/draw { Draw }
 import ./src/lines { Mistake }
-import ./src/payout { Cents, paid_offers, total_cents }
+import ./src/payout { Cents, total_cents }
 import ./src/plan { Plan }
 import ./src/speech
 import ./src/tickets { Refusal }
@@ -59,13 +59,18 @@ export fn check_ticket(draw: Draw, number: [u8], series: Int) -> Winnings fails 
     result.cents == owed and result.awards.sum(award => award.cents) == owed
   }
 
+  // A customer never gets less than a prize that they match, or anything if they match none.
+  claim if succeeds {
+    draw.is_fair(format.read_ticket(number, series), result.cents)
+  }
+
   // The amount is spoken first.
   claim if succeeds {
     speech.opens_with_amount(result.speech, speech.amount(result.cents))
   }
 
   ticket = draw.plan.format.read_ticket(number, series)
-  paid = paid_offers(draw.offers, draw.plan.combinations, ticket)
+  paid = draw.paid_to(ticket)
   cents = total_cents(paid) else fail :too_large
   prizes = draw.prizes_of(paid)
   Winnings {

@@ -1,7 +1,7 @@
 // Reads a draw's results, and applies them to a plan's prizes.
 
 import ./lines { Line, Mistake, missing_line, only_line, read_lines }
-import ./payout { Offer, cents_won, is_most_valuable_first }
+import ./payout { Offer, cents_won, is_most_valuable_first, paid_offers }
 import ./plan { Plan, Prize }
 import ./tickets { Format, Number, Series, Ticket, no_series, ten_to }
 
@@ -83,6 +83,19 @@ fn offer_for(plan: Plan, results: [Drawn], id: Size) -> Offer {
   }
 }
 
+pub fn Draw.paid_to(self, ticket: Ticket) -> List<Offer> {
+  proved require ticket.number < ten_to(@plan.format.digits)
+  claim @is_fair(ticket, result.sum(offer => offer.cents))
+
+  prove every id, offer in @offers {
+    offer.matches(ticket.number, ticket.series) == @matches(ticket, id)
+  } by {
+    offers_follow_the_plan(self, ticket, id)
+  }
+
+  paid_offers(@offers, @plan.combinations, ticket)
+}
+
 pub fn Draw.prizes_of(self, offers: [Offer]) -> List<Prize> {
   proved require every offer in offers { @offers.has(offer) }
   claim result.sum(prize => prize.cents) == offers.sum(offer => offer.cents)
@@ -100,6 +113,13 @@ pub spec fn Draw.matches(self, ticket: Ticket, id: Int) -> Bool {
   drawn = @results.get(prize.extraction) else return false
   prize.rule.accepts(@plan.format.digits, drawn.number, ticket.number)
     and (not prize.needs_series or drawn.series == ticket.series)
+}
+
+// The amount is no less than any prize that the ticket matches, and is nothing if it matches none.
+pub spec fn Draw.is_fair(self, ticket: Ticket, cents: Int) -> Bool {
+  (every id, prize in @plan.prizes {
+    if @matches(ticket, id) { cents >= prize.cents }
+  }) and (cents == 0 or any id in 0..@plan.prizes.size { @matches(ticket, id) })
 }
 
 pub spec fn Draw.cents_for(self, number: Int, series: Int) -> Int {
