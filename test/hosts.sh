@@ -1,14 +1,18 @@
 #!/bin/sh
 set -eu
-# Builds the library and its C caller, with sanitizers, and checks what the caller prints.
+# Builds the library and its C callers, with sanitizers, and checks their answers.
 
 work=$(mktemp -d)
 trap 'rm -rf "$work"' EXIT
 
 stet build --lib c lottery.stet -o "$work/c"
-cc -g -Wall -Wextra -Werror -fsanitize=address,undefined -fno-sanitize-recover=all \
-  -iquote "$work/c" hosts/c/vendor.c "$work/c/lottery_rt.c" "$work/c/liblottery.a" \
-  -pthread -o "$work/vendor"
+for program in vendor threads_test; do
+  cc -g -Wall -Wextra -Werror -fsanitize=address,undefined -fno-sanitize-recover=all \
+    -iquote "$work/c" "hosts/c/$program.c" "$work/c/lottery_rt.c" "$work/c/liblottery.a" \
+    -pthread -o "$work/$program"
+done
+
+"$work/threads_test"
 
 # Usage: expect STATUS OUTPUT ARGUMENT...
 expect() {
@@ -42,3 +46,11 @@ expect 2 "$draw: there's no 'n' line" 007
 echo 'n 907' > "$draw"
 expect 0 'say: Un euro. Por las dos últimas cifras.\npay: 100 cents' 007
 expect 0 'say: Diez euros en total. Diez cupones premiados de mil.\ntotal: 1000 cents' 000-999
+
+# The largest lottery, where a tenth of the tickets win a cent.
+printf 'digits 12\nseries 999999\ndrawn n\nprize p 0.01 last 1 of n\n' > "$plan"
+echo 'n 000000000007' > "$draw"
+expect 0 "say: Novecientos noventa y nueve billones novecientos noventa y nueve mil millones de \
+euros en total. Noventa y nueve mil novecientos noventa y nueve billones novecientos mil millones \
+de cupones premiados de novecientos noventa y nueve mil novecientos noventa y nueve billones.
+total: 99999900000000000 cents" 000000000000-999999999999 1-999999
