@@ -89,8 +89,6 @@ pub fn Draw.paid_to(self, ticket: Ticket) -> List<Offer> {
 
   prove every id, offer in @offers {
     offer.matches(ticket.number, ticket.series) == @matches(ticket, id)
-  } by {
-    offers_follow_the_plan(self, ticket, id)
   }
 
   paid_offers(@offers, @plan.combinations, ticket)
@@ -99,10 +97,6 @@ pub fn Draw.paid_to(self, ticket: Ticket) -> List<Offer> {
 pub fn Draw.prizes_of(self, offers: [Offer]) -> List<Prize> {
   proved require every offer in offers { @offers.has(offer) }
   claim result.sum(prize => prize.cents) == offers.sum(offer => offer.cents)
-
-  prove every offer in offers {
-    offer.prize < @plan.prizes.size and @plan.prizes[offer.prize].cents == offer.cents
-  }
 
   offers.map(offer => @plan.prizes[offer.prize])
 }

@@ -24,7 +24,6 @@ proof fn digit_split_keeps_sum(block: Block, value: fn(Int, Int) -> Int) {
   parts = block.split_by_next_digit()
   finer = Block { ..block, shared_digits: block.shared_digits + 1 }
   ten_runs_cover(block, finer, block.first, value)
-  parts_are_runs(block, finer, parts, value)
   later_runs_are_empty(finer, block.first, block.step(), parts.size, 10, value)
 }
 
@@ -34,6 +33,7 @@ spec fn sum_runs(finer: Block, from: Int, step: Int, runs: Int, value: fn(Int, I
   sum_runs(finer, from, step, runs - 1, value) + sum_from(finer, from + (runs - 1) * step, value)
 }
 
+// Starting the runs a step later drops the first of them, and adds one after the last.
 proof fn runs_shift(finer: Block, from: Int, step: Int, runs: Int, value: fn(Int, Int) -> Int) {
   require runs >= 0
   claim sum_runs(finer, from, step, runs, value) + sum_from(finer, from + runs * step, value)
@@ -42,6 +42,7 @@ proof fn runs_shift(finer: Block, from: Int, step: Int, runs: Int, value: fn(Int
   if runs > 0 { runs_shift(finer, from, step, runs - 1, value) }
 }
 
+// Ten runs, each of every tenth number, have all of the block's numbers between them.
 proof fn ten_runs_cover(block: Block, finer: Block, from: Int, value: fn(Int, Int) -> Int) {
   require block.shared_digits < max_digits
   require finer == Block { ..block, shared_digits: block.shared_digits + 1 }
@@ -53,8 +54,6 @@ proof fn ten_runs_cover(block: Block, finer: Block, from: Int, value: fn(Int, In
   if from <= block.last {
     ten_runs_cover(block, finer, from + block.step(), value)
     runs_shift(finer, from, block.step(), 10, value)
-  } else {
-    later_runs_are_empty(finer, from, block.step(), 0, 10, value)
   }
 }
 
@@ -70,35 +69,8 @@ proof fn later_runs_are_empty(
   claim sum_runs(finer, from, step, more, value) == sum_runs(finer, from, step, runs, value)
 
   if more > runs {
-    mul_monotonic(runs, more - 1, step)
     later_runs_are_empty(finer, from, step, runs, more - 1, value)
   }
-}
-
-proof fn parts_are_runs(block: Block, finer: Block, parts: [Block], value: fn(Int, Int) -> Int) {
-  require every i, part in parts {
-    part.first == block.first + i * block.step() and part.runs_like(finer)
-  }
-
-  claim parts.sum(part => part.sum(value))
-    == sum_runs(finer, block.first, block.step(), parts.size, value)
-
-  if parts.last() is some(part) {
-    parts_are_runs(block, finer, parts[..parts.size - 1], value)
-    start_is_ignored(part, finer, part.first, value)
-  }
-}
-
-spec fn Block.runs_like(self, other: Block) -> Bool {
-  @last == other.last
-    and @shared_digits == other.shared_digits
-    and @first_series == other.first_series
-    and @last_series == other.last_series
-}
-
-proof fn start_is_ignored(a: Block, b: Block, from: Int, value: fn(Int, Int) -> Int) {
-  require a.runs_like(b)
-  claim sum_from(a, from, value) == sum_from(b, from, value)
 }
 
 proof fn number_split_keeps_sum(block: Block, cut: Number, value: fn(Int, Int) -> Int) {
@@ -107,11 +79,9 @@ proof fn number_split_keeps_sum(block: Block, cut: Number, value: fn(Int, Int) -
 
   next = block.next_from(cut)
   sum_resumes(block, cut, next, block.first, value)
-  if next <= block.last {
-    start_is_ignored(block, Block { ..block, first: next }, next, value)
-  }
 }
 
+// The numbers below a cut end just before `next`, where the rest begin.
 proof fn sum_resumes(block: Block, cut: Number, next: Int, from: Int, value: fn(Int, Int) -> Int) {
   require block.first < cut <= block.last, cut <= next < cut + block.step()
   require 0 <= from <= next, from % block.step() == next % block.step()
@@ -119,10 +89,7 @@ proof fn sum_resumes(block: Block, cut: Number, next: Int, from: Int, value: fn(
   claim sum_from(block, from, value)
     == sum_from(Block { ..block, last: cut - 1 }, from, value) + sum_from(block, next, value)
 
-  if from < next {
-    prove from + block.step() <= next
-    sum_resumes(block, cut, next, from + block.step(), value)
-  }
+  if from < next { sum_resumes(block, cut, next, from + block.step(), value) }
 }
 
 proof fn series_split_keeps_sum(block: Block, cut: Series, value: fn(Int, Int) -> Int) {
@@ -194,7 +161,6 @@ proof fn rest_of_alike(
     == numbers * (each * (block.last_series - block.first_series + 1))
 
   if numbers > 0 {
-    prove from <= block.last
     series_of_alike(from, block.first_series, block.last_series, value, each)
     rest_of_alike(block, from + block.step(), numbers - 1, value, each)
   }
@@ -227,7 +193,6 @@ proof fn rest_of_whole_range(block: Block, from: Int, value: fn(Int, Int) -> Int
     == sum_over(from, block.last, block.first_series, block.last_series, value)
 
   if from <= block.last {
-    range_list_join(from, from + 1, block.last + 1)
     series_as_list(from, block.first_series, block.last_series, value)
     rest_of_whole_range(block, from + 1, value)
   }
@@ -238,8 +203,5 @@ proof fn series_as_list(number: Int, first: Int, last: Int, value: fn(Int, Int) 
   claim sum_series(number, first, last, value)
     == range_list(first, last + 1).sum(series => value(number, series))
 
-  if first <= last {
-    range_list_join(first, first + 1, last + 1)
-    series_as_list(number, first + 1, last, value)
-  }
+  if first <= last { series_as_list(number, first + 1, last, value) }
 }
