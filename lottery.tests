@@ -79,7 +79,7 @@ test "a range is totaled, with both of its ends" {
   expect both.cents == 2 * (35_000_00 + 2 * 500_00 + 7 * 6_00) + 500_000_00
   expect (both.winners, both.tickets) == (20, 20)
   expect total(draw, "55520", "55529", 1, 1).speech
-    == "Seis euros en total. Un cupón premiado de diez."
+    == "Seis euros en total. Diez cupones, uno con premio."
 }
 
 test "a bad range is refused" {

@@ -30,13 +30,9 @@ pub fn ticket(cents: Cents, paid: [Prize]) -> Text {
 pub fn range(cents: Cents, winners: Count, tickets: Count) -> Text {
   claim opens_with_amount(result, amount(cents))
 
-  won: Text = if winners == 0 {
-    "Ningún cupón premiado"
-  } else {
-    capitalized(spanish.counted(winners, "cupón premiado", "cupones premiados"))
-  }
-
-  amount(cents) + " en total. {won} de {spanish.number(tickets)}."
+  checked = capitalized(spanish.counted(tickets, "cupón", "cupones"))
+  won: Text = if winners == 0 { "ninguno" } else { spanish.number(winners) }
+  amount(cents) + " en total. {checked}, {won} con premio."
 }
 
 // No refusal begins with an amount, so none can be mistaken for an answer.

@@ -14,9 +14,9 @@ test reason_for {
 }
 
 test range {
-  0, 0, 10      => "Cero euros en total. Ningún cupón premiado de diez."
-  600, 1, 21    => "Seis euros en total. Un cupón premiado de veintiuno."
-  2100, 21, 100 => "Veintiún euros en total. Veintiún cupones premiados de cien."
+  0, 0, 10      => "Cero euros en total. Diez cupones, ninguno con premio."
+  600, 1, 21    => "Seis euros en total. Veintiún cupones, uno con premio."
+  2100, 21, 100 => "Veintiún euros en total. Cien cupones, veintiuno con premio."
 }
 
 test refusal {

@@ -33,8 +33,8 @@ expect 1 'say: Número no válido. Debe tener cinco cifras.' 4721 17
 expect 1 'say: Número no válido. Solo puede tener cifras.' "$(printf '047\3771')" 17
 expect 1 'say: Serie no válida. Van de la uno a la cincuenta y cinco.' 04721
 
-expect 0 'say: Seis euros en total. Un cupón premiado de diez.\ntotal: 600 cents' 55520-55529 1
-expect 0 'say: Doce euros en total. Dos cupones premiados de dos.\ntotal: 1200 cents' 55521 1-2
+expect 0 'say: Seis euros en total. Diez cupones, uno con premio.\ntotal: 600 cents' 55520-55529 1
+expect 0 'say: Doce euros en total. Dos cupones, dos con premio.\ntotal: 1200 cents' 55521 1-2
 expect 1 'say: Rango no válido. Debe ir de menor a mayor.' 55529-55520 1
 
 plan=$work/plan draw=$work/draw
@@ -45,12 +45,12 @@ printf 'digits 3\ndrawn n\nprize p 1 last 2 of n\n' > "$plan"
 expect 2 "$draw: there's no 'n' line" 007
 echo 'n 907' > "$draw"
 expect 0 'say: Un euro. Por las dos últimas cifras.\npay: 100 cents' 007
-expect 0 'say: Diez euros en total. Diez cupones premiados de mil.\ntotal: 1000 cents' 000-999
+expect 0 'say: Diez euros en total. Mil cupones, diez con premio.\ntotal: 1000 cents' 000-999
 
 # The largest lottery, where a tenth of the tickets win a cent.
 printf 'digits 12\nseries 999999\ndrawn n\nprize p 0.01 last 1 of n\n' > "$plan"
 echo 'n 000000000007' > "$draw"
 expect 0 "say: Novecientos noventa y nueve billones novecientos noventa y nueve mil millones de \
-euros en total. Noventa y nueve mil novecientos noventa y nueve billones novecientos mil millones \
-de cupones premiados de novecientos noventa y nueve mil novecientos noventa y nueve billones.
+euros en total. Novecientos noventa y nueve mil novecientos noventa y nueve billones de cupones, \
+noventa y nueve mil novecientos noventa y nueve billones novecientos mil millones con premio.
 total: 99999900000000000 cents" 000000000000-999999999999 1-999999
