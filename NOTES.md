@@ -11,3 +11,13 @@
 4. A range's total is the sum of its tickets, to the cent.
 5. The first thing that I hear is the amount, and it's the amount that I have to pay.
 6. A bad scan, plan or draw is refused with a reason. It's never taken for a losing ticket, and never crashes my terminal.
+
+## Other rules
+- Of two equal prizes that don't combine, the one that's written first in the plan is paid, even if the other would have combined with more.
+- A losing ticket is spoken amount first too: "Cero euros. Sin premio."
+- A number with too few digits is refused, and not padded with zeros.
+- A range includes both ends, and covers each of its numbers in each of its series. One that runs backward is refused, even if the plan's neighbors wrap around.
+- A drawn number other than the first is spoken by its place in the `drawn` line, as in "de la segunda extracción". Names from the plan are never spoken.
+- Every drawn number has all of the plan's digits, even if its prizes only look at the last.
+- A prize is worth at least a cent, and can't be named `all` or `with`.
+- The limits on digits and series are there so that a count of tickets fits in 64 bits.

@@ -1,2 +1,69 @@
-# lottery
-A library for C programs that checks lottery tickets against a prize plan and a draw.
+# Lottery prize plan checker
+A library for the C program that a blind lottery vendor uses. It compiles a prize plan, checks tickets against a draw, and returns a short answer in Spanish to read aloud, with the amount first. It also totals whole ranges of tickets by counting. Scanning, speech and payment stay in the C program.
+
+## Try it
+```sh
+stet release lottery.stet --lib c -o out
+cc -O2 -iquote out hosts/c/vendor.c out/lottery_rt.c out/liblottery.a -pthread -o out/vendor
+```
+```console
+$ out/vendor examples/coupon.plan examples/coupon.draw 55521 3
+say: Seis euros. Por las dos últimas cifras.
+pay: 600 cents
+$ out/vendor examples/coupon.plan examples/coupon.draw 4721 17
+say: Número no válido. Debe tener cinco cifras.
+$ out/vendor examples/coupon.plan examples/coupon.draw 55500-55599 1-2
+say: Treinta y nueve euros en total. Doscientos cupones, veinte con premio.
+total: 3900 cents
+```
+
+## Calling it from C
+Include out/lottery.h. [hosts/c/vendor.c](hosts/c/vendor.c) shows every call.
+
+| Call | Gives | Or fails with |
+|-|-|-|
+| `lottery_compile_plan(text)` | a `Plan` | a `Mistake`, with a line and a message |
+| `lottery_read_draw(&plan, text)` | a `Draw` | a `Mistake` |
+| `lottery_check_ticket(&draw, number, series)` | `Winnings`: cents, awards and speech | a `Refusal` |
+| `lottery_total_range(&draw, &range)` | a `Total`: cents, tickets, winners and speech | a `Refusal` |
+| `lottery_refusal_speech(&refusal)` | `Text` to read aloud | |
+
+Pass a number as it's printed, with its leading zeros. If the plan has no series, pass `lottery_no_series`. Text comes back as UTF-8 with a size, and no zero byte after it. Free each result and each `Mistake` with its `lottery_drop_…` function. Threads may share a draw.
+
+## Plans and draws
+[examples/coupon.plan](examples/coupon.plan) is a whole plan. Lines may come in any order, and `#` begins a comment.
+
+| Line | Meaning |
+|-|-|
+| `digits 5` | Every number has this many digits, up to 12. |
+| `series 55` | Series run from 1 to this, up to 999999. Leave it out if there are none. |
+| `drawn main extra` | Names each number that's drawn. |
+| `prize NAME EUROS RULE of DRAWN` | A prize. Write euros as `35000`, `1.50` or `1,50`, with no thousands separator. |
+| `prize … with series` | A series bonus, for which the series has to match too. |
+| `combine a b c` | These prizes all combine with each other. |
+| `combine a b with c d` | Each prize on the left combines with each on the right. `all` stands for every prize. |
+
+A rule is `full`, `first N`, `last N`, `neighbors` or `wrapping neighbors`. Neighbors are the number before and the one after, and only with `wrapping` is 99999 beside 00000.
+
+**No prizes combine unless the plan says so,** not even a series bonus. A ticket gets the most valuable prize that it matches, and then, going down in value, each that combines with all those it already has.
+
+A draw has a line for each drawn number, as in [examples/coupon.draw](examples/coupon.draw). It gives the series too if a prize needs it, as in `main 04721 series 17`.
+
+The time to total a range depends on the plan, and not on the range's size. All 5.5 million tickets of the example take under 2 ms, and 20 million tickets with 1,900 prizes take 35 ms. Many leading and final digit prizes on many drawn numbers are the slow case: with 12 digits, 480 prizes on 10 numbers take a second, and 4,400 on 100 numbers take over a minute.
+
+## What's proved
+These hold for every plan and draw, once they've been read.
+- A ticket is paid only for prizes that it matches, and once for each. Leading zeros count as digits, and neighbors wrap around only under that rule.
+- Prizes are paid together only if they combine. A prize is lost only to one that doesn't combine with it and is worth at least as much, so a ticket never gets less than any one prize that it matches.
+- A range's total is the sum of its tickets, to the cent.
+- A ticket or a range is refused exactly when it doesn't exist, runs backward, or wins more cents than a signed 64-bit integer holds.
+- An answer's first sentence is the wording of the same amount that it returns.
+- No input causes an overflow or an index out of range.
+
+## What's only tested
+- Reading the text of plans and draws, and finding from its `combine` lines whether two prizes combine.
+- Which of two equal prizes is paid, and a range's counts of tickets and winners.
+- The Spanish words for amounts, reasons and refusals, and the names of awards. Nobody has listened to them through a speech engine.
+- That counting ends quickly, and the C caller.
+
+Running out of memory or stack aborts the process, unless the call is inside `lottery_TRY`.
