@@ -66,4 +66,4 @@ These hold for every plan and draw, once they've been read.
 - The Spanish words for amounts, reasons and refusals, and the names of awards. Nobody has listened to them through a speech engine.
 - That counting ends quickly, and the C caller.
 
-Running out of memory or stack aborts the process, unless the call is inside `lottery_TRY`.
+Running out of memory or stack aborts the process, unless the call is inside `lottery_TRY`, and so does passing a malformed `Refusal`. Leave `lottery_total_range` a little over 1 MiB of stack.
