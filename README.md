@@ -28,7 +28,7 @@ Include out/lottery.h. [hosts/c/vendor.c](hosts/c/vendor.c) shows every call.
 | `lottery_total_range(&draw, &range)` | a `Total`: cents, tickets, winners and speech | a `Refusal` |
 | `lottery_refusal_speech(&refusal)` | `Text` to read aloud | |
 
-Pass a number as it's printed, with its leading zeros. If the plan has no series, pass `lottery_no_series`. Text comes back as UTF-8 with a size, and no zero byte after it. Free each result and each `Mistake` with its `lottery_drop_…` function. Threads may share a draw.
+Pass a number as it's printed, with its leading zeros. If the plan has no series, pass `lottery_no_series`. If a scan's series isn't a number, pass -1, which is always refused with a reason to read aloud. Text comes back as UTF-8 with a size, and no zero byte after it. Free each result and each `Mistake` with its `lottery_drop_…` function. Threads may share a draw.
 
 ## Plans and draws
 [examples/coupon.plan](examples/coupon.plan) is a whole plan. Lines may come in any order, and `#` begins a comment.

@@ -37,6 +37,25 @@ expect 0 'say: Seis euros en total. Diez cupones, uno con premio.\ntotal: 600 ce
 expect 0 'say: Doce euros en total. Dos cupones, dos con premio.\ntotal: 1200 cents' 55521 1-2
 expect 1 'say: Rango no válido. Debe ir de menor a mayor.' 55529-55520 1
 
+# Usage: expect_bad_series REASON NUMBERS
+# Whatever is wrong with the series, the vendor has something to read aloud.
+expect_bad_series() {
+  for series in x -1 56 '' ' 17' '17 ' +17 17x 1.7 0x11 "$(printf '1\377')" - 1- 1-x x-1 1-2-3 \
+    4294967313 18446744073709551633; do
+    expect 1 "say: Serie no válida. $1" "$2" "$series"
+  done
+}
+
+expect 1 'say: Serie no válida. Van de la uno a la cincuenta y cinco.' 04721 0
+expect_bad_series 'Van de la uno a la cincuenta y cinco.' 04721
+expect_bad_series 'Van de la uno a la cincuenta y cinco.' 04720-04729
+for number in '' -4721 04721- 047-21; do
+  expect 1 'say: Número no válido. Debe tener cinco cifras.' "$number" 17
+done
+expect 1 'say: Número no válido. Solo puede tener cifras.' 04720-04721-04722 17
+expect 1 'say: Número no válido. Solo puede tener cifras.' x x
+expect 2 'usage: vendor PLAN DRAW NUMBER[-NUMBER] [SERIES[-SERIES]]'
+
 plan=$work/plan draw=$work/draw
 printf 'digits 3\ndrawn n\nprize p 1 last 4 of n\n' > "$plan"
 : > "$draw"
@@ -46,6 +65,7 @@ expect 2 "$draw: there's no 'n' line" 007
 echo 'n 907' > "$draw"
 expect 0 'say: Un euro. Por las dos últimas cifras.\npay: 100 cents' 007
 expect 0 'say: Diez euros en total. Mil cupones, diez con premio.\ntotal: 1000 cents' 000-999
+expect_bad_series 'Este sorteo no tiene series.' 007
 
 # The largest lottery, where a tenth of the tickets win a cent.
 printf 'digits 12\nseries 999999\ndrawn n\nprize p 0.01 last 1 of n\n' > "$plan"

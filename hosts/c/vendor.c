@@ -65,13 +65,17 @@ static lottery_Bytes bytes(const char *text) {
   return (lottery_Bytes){(const uint8_t *)text, strlen(text)};
 }
 
+// No lottery has this series, so the library refuses it with a reason to read aloud. Zero wouldn't
+// do, since that's the series of every ticket in a lottery that has none.
+enum { UNREADABLE_SERIES = -1 };
+
 static int64_t parse_series(const char *text) {
   if (!text) return lottery_no_series;
 
   char *end;
   errno = 0;
   int64_t series = strtoll(text, &end, 10);
-  if (!isdigit((unsigned char)*text) || *end || errno) exit_with_usage();
+  if (!isdigit((unsigned char)*text) || *end || errno) return UNREADABLE_SERIES;
   return series;
 }
 
