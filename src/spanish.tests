@@ -1,3 +1,5 @@
+import /tests/listener { cents_heard, count_heard }
+
 test euros {
   0                    => "cero euros"
   1                    => "un céntimo"
@@ -29,47 +31,6 @@ test number {
   1_000_000_000_000_000_000 => "un trillón"
 }
 
-fn value_of(word: Str) -> Int {
-  for (first, step, names) in [
-    (0, 1, "cero un dos tres cuatro cinco seis siete ocho nueve"),
-    (11, 1, "once doce trece catorce quince dieciséis diecisiete dieciocho diecinueve"),
-    (21, 1, "veintiún veintidós veintitrés veinticuatro veinticinco"),
-    (26, 1, "veintiséis veintisiete veintiocho veintinueve"),
-    (10, 10, "diez veinte treinta cuarenta cincuenta sesenta setenta ochenta noventa cien"),
-    (100, 100, "ciento doscientos trescientos cuatrocientos quinientos"),
-    (600, 100, "seiscientos setecientos ochocientos novecientos"),
-  ] {
-    if names.words().list().find(word) is some(at) { return first + at * step }
-  }
-
-  panic("that isn't a Spanish number")
-}
-
-// Works out the cents that a listener would understand.
-fn cents_heard(speech: Str) -> Int {
-  var cents = 0, pending = 0
-  for word in speech.words() {
-    unit = match word {
-      "céntimo" | "céntimos" => 1
-      "euro" | "euros" => 100
-      "millón" | "millones" => 100_000_000
-      "billón" | "billones" => 100_000_000_000_000
-      else => 0
-    }
-
-    if unit > 0 {
-      cents += pending * unit
-      pending = 0
-    } else if word == "mil" {
-      pending = max(pending, 1) * 1000
-    } else if word is not "y" | "de" | "con" {
-      pending += value_of(word)
-    }
-  }
-
-  cents
-}
-
 test "a listener hears the exact amount" (amount: Cents) {
   expect cents_heard(euros(amount)) == amount
 }
@@ -82,4 +43,16 @@ test "every group of three digits is heard right, in every position" {
   }
 
   expect cents_heard(euros(Int.max_value())) == Int.max_value()
+}
+
+test "a listener hears the exact count" (count: Count) {
+  expect count_heard(number(count)) == count
+}
+
+test "every group of three digits is heard right, in every position of a count" {
+  for group in 0..1000 {
+    for exponent in 0..18 by 3 {
+      expect count_heard(number(group * 10.pow(exponent))) == group * 10.pow(exponent)
+    }
+  }
 }

@@ -3,7 +3,8 @@
 
 import /lottery { TicketRange, check_ticket, compile_plan, read_draw, total_range }
 import /src/draw { Draw }
-import ./games { Game, Prize, Side, Slot }
+import ./games { Game, Prize, Side, Slot, prize_names }
+import ./listener { cents_heard, count_heard }
 
 type OneToThree = Int where 1 <= it <= 3
 type ThreeDigits = Int where 0 <= it <= 999
@@ -41,31 +42,113 @@ fn combines_with(game: Game, one: Slot, other: Slot) -> Bool {
 }
 
 // The customer picks the best prize that's left, and gives up those that don't combine with it.
-fn cents_won(game: Game, number: Int, series: Int) -> Int {
+// Of equal ones, they pick the first that's written.
+fn prizes_won(game: Game, number: Int, series: Int) -> List<Slot> {
   slots: [Slot; 6] = [0, 1, 2, 3, 4, 5]
-  var left = slots.filter(slot => matches(game, game.prize(slot), number, series)), cents = 0
+  var left = slots.filter(slot => matches(game, game.prize(slot), number, series))
+  var won = List<Slot>()
   while not left.is_empty() {
     var best = left[0]
     for slot in left {
       if game.prize(slot).cents > game.prize(best).cents { best = slot }
     }
 
-    cents += game.prize(best).cents
+    won.push(best)
     left.retain(slot => {
       slot != best and (combines_with(game, slot, best) or combines_with(game, best, slot))
     })
   }
 
-  cents
+  won
+}
+
+const counts = "una dos tres cuatro cinco seis siete ocho nueve diez once doce"
+const ordinals = "primera segunda tercera cuarta quinta sexta séptima octava novena décima"
+
+fn nth_word(words: Str, place: Int) -> Str {
+  words.words().get(place - 1) else panic("no such word")
+}
+
+fn reason(prize: Prize) -> Text {
+  var words: Text = match prize.kind {
+    :full => "el número completo"
+    :first(1) => "la primera cifra"
+    :last(1) => "la última cifra"
+    :first(count) => "las {nth_word(counts, count)} primeras cifras"
+    :last(count) => "las {nth_word(counts, count)} últimas cifras"
+    :neighbors | :wrapping => "el número anterior o posterior"
+  }
+
+  if prize.needs_series { words.add(" y la serie") }
+  if 2 <= prize.drawn <= 10 {
+    words.add(" de la {nth_word(ordinals, prize.drawn)} extracción")
+  }
+
+  if prize.drawn > 10 {
+    words.add(" de la extracción {nth_word(counts, prize.drawn)}")
+  }
+
+  words
+}
+
+// Capitals can't be heard.
+fn sentences(speech: Str) -> List<Text> {
+  expect speech.ends_with(".")
+  speech.lower_ascii().trim_suffix(".").split_text(". ").map(sentence => copy sentence)
+}
+
+fn before(words: Str, ending: Str) -> Str {
+  expect words.ends_with(ending)
+  words.trim_suffix(ending)
+}
+
+fn listen_to_ticket(speech: Str, won: [Prize]) {
+  heard = sentences(speech)
+  match won {
+    [] => expect heard == ["cero euros", "sin premio"]
+    [prize] => {
+      expect cents_heard(heard[0]) == prize.cents
+      expect heard[1..] == ["por {reason(prize)}"]
+    }
+    else => {
+      expect heard.size == 1 + won.size
+      expect cents_heard(before(heard[0], " en total")) == won.sum(prize => prize.cents)
+      for at, prize in won {
+        expect cents_heard(before(heard[1 + at], " por {reason(prize)}")) == prize.cents
+      }
+    }
+  }
+}
+
+fn listen_to_range(speech: Str, amounts: [Int]) {
+  heard = sentences(speech)
+  expect heard.size == 2
+  expect cents_heard(before(heard[0], " en total")) == amounts.sum()
+
+  (tickets, rest) = heard[1].cut(',')
+  noun = if amounts.size == 1 { " cupón" } else { " cupones" }
+  expect count_heard(before(tickets, noun)) == amounts.size
+
+  winners = before(rest else "", " con premio")
+  if amounts.all(cents => cents == 0) {
+    expect winners == " ninguno"
+  } else {
+    expect count_heard(winners) == amounts.count(cents => cents > 0)
+  }
 }
 
 fn draw_of(game: Game) -> Draw { read_draw(compile_plan(game.plan_text()), game.draw_text()) }
 
 // Returns what the ticket won.
 fn compare_ticket(game: Game, draw: Draw, number: Int, series: Int) -> Int {
-  cents = cents_won(game, number, series)
-  expect check_ticket(draw, number.zero_pad(game.digits), series).cents == cents
-  cents
+  slots = prizes_won(game, number, series)
+  won = slots.map(slot => game.prize(slot))
+  winnings = check_ticket(draw, number.zero_pad(game.digits), series)
+  expect winnings.cents == won.sum(prize => prize.cents)
+  expect winnings.awards.map(award => award.name) == slots.map(slot => copy prize_names[slot])
+  expect winnings.awards.map(award => award.cents) == won.map(prize => prize.cents)
+  listen_to_ticket(winnings.speech, won)
+  winnings.cents
 }
 
 fn compare_range(game: Game, first: Int, last: Int, first_series: Int, last_series: Int) {
@@ -82,6 +165,7 @@ fn compare_range(game: Game, first: Int, last: Int, first_series: Int, last_seri
   expect total.cents == amounts.sum()
   expect total.winners == amounts.count(cents => cents > 0)
   expect total.tickets == amounts.size
+  listen_to_range(total.speech, amounts)
 }
 
 test "a range and its tickets agree with the model" (
