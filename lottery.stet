@@ -59,6 +59,16 @@ export fn check_ticket(draw: Draw, number: [u8], series: Int) -> Winnings fails 
     result.cents == owed and result.awards.sum(award => award.cents) == owed
   }
 
+  // The awards are exactly the prizes that the ticket wins, and those are the ones that are spoken.
+  claim if succeeds {
+    won = draw.prizes_won(format.read_ticket(number, series))
+    result.awards.size == won.size
+      and (every at, award in result.awards {
+        award.name == won[at].name and award.cents == won[at].cents
+      })
+      and result.speech == speech.ticket(result.cents, won)
+  }
+
   // A customer never gets less than a prize that they match, or anything if they match none.
   claim if succeeds {
     draw.is_fair(format.read_ticket(number, series), result.cents)
@@ -73,6 +83,7 @@ export fn check_ticket(draw: Draw, number: [u8], series: Int) -> Winnings fails 
   paid = draw.paid_to(ticket)
   cents = total_cents(paid) else fail :too_large
   prizes = draw.prizes_of(paid)
+  prove prizes == draw.prizes_won(ticket)
   Winnings {
     cents,
     awards: prizes.map(prize => Award { name: prize.name, cents: prize.cents }),

@@ -31,6 +31,17 @@ test "of equal prizes that don't combine, the one that's written first is paid" 
   expect won(draw, "12", no_series) == (100, ["z"])
 }
 
+test "which of two equal prizes is written first can change the amount" {
+  (alone, shares) = ("prize alone 6 last 1 of n\n", "prize shares 6 first 1 of n\n")
+  rest = "prize small 1 full of n\ndigits 2\ndrawn n\ncombine small shares"
+  expect won(draw_of(alone + shares + rest, "n 12"), "12", no_series) == (600, ["alone"])
+  expect won(draw_of(shares + alone + rest, "n 12"), "12", no_series) == (700, ["shares", "small"])
+
+  // Eighteen other tickets win 6 euros either way.
+  expect total(draw_of(alone + shares + rest, "n 12"), "00", "99", 0, 0).cents == 18 * 600 + 600
+  expect total(draw_of(shares + alone + rest, "n 12"), "00", "99", 0, 0).cents == 18 * 600 + 700
+}
+
 test "a bad scan isn't taken for a losing ticket" {
   draw = draw_of(coupon_plan, coupon_results)
   expect check_ticket(draw, "4721", 17) fails :wrong_length(5)

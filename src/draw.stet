@@ -1,7 +1,11 @@
 // Reads a draw's results, and applies them to a plan's prizes.
 
+part proofs/draw
+
 import ./lines { Line, Mistake, missing_line, only_line, read_lines }
-import ./payout { Offer, cents_won, is_most_valuable_first, paid_offers }
+import ./payout {
+  Offer, can_combine, cents_won, chosen, is_most_valuable_first, matched, paid_offers,
+}
 import ./plan { Plan, Prize }
 import ./tickets { Format, Number, Series, Ticket, no_series, ten_to }
 
@@ -86,7 +90,9 @@ fn offer_for(plan: Plan, results: [Drawn], id: Size) -> Offer {
 pub fn Draw.paid_to(self, ticket: Ticket) -> List<Offer> {
   proved require ticket.number < ten_to(@plan.format.digits)
   claim @is_fair(ticket, result.sum(offer => offer.cents))
+  claim result.map(offer => Int(offer.prize)) == @ids_won(ticket)
 
+  proof offers_paid_are_prizes_won(self, ticket, @offers.size)
   prove every id, offer in @offers {
     offer.matches(ticket.number, ticket.series) == @matches(ticket, id)
   }
@@ -107,6 +113,25 @@ pub spec fn Draw.matches(self, ticket: Ticket, id: Int) -> Bool {
   drawn = @results.get(prize.extraction) else return false
   prize.rule.accepts(@plan.format.digits, drawn.number, ticket.number)
     and (not prize.needs_series or drawn.series == ticket.series)
+}
+
+// A ticket wins each prize that it matches, unless it wins a better one that doesn't combine with
+// it. The plan lists the better first: the more valuable, or of equal ones, the first written.
+pub spec fn Draw.wins(self, ticket: Ticket, id: Int) -> Bool {
+  decreases max(id, 0)
+
+  @matches(ticket, id) and every better in 0..id {
+    if @wins(ticket, better) { can_combine(@plan.combinations, better, id) }
+  }
+}
+
+// The position in the plan of each prize that a ticket wins, with the best first.
+pub spec fn Draw.ids_won(self, ticket: Ticket) -> [Int] {
+  range_list(0, @plan.prizes.size).filter(id => @wins(ticket, id))
+}
+
+pub spec fn Draw.prizes_won(self, ticket: Ticket) -> [Prize] {
+  @ids_won(ticket).map(id => @plan.prizes[id])
 }
 
 // The amount is no less than any prize that the ticket matches, and is nothing if it matches none.

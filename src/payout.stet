@@ -90,7 +90,7 @@ pub spec fn matched(offers: [Offer], number: Int, series: Int) -> [Offer] {
   offers.filter(offer => offer.matches(number, series))
 }
 
-spec fn chosen(offers: [Offer], combinations: [Combination]) -> [Offer] {
+pub spec fn chosen(offers: [Offer], combinations: [Combination]) -> [Offer] {
   last = offers.last() else return []
   earlier = chosen(offers[..offers.size - 1], combinations)
   combines = every paid in earlier { can_combine(combinations, paid.prize, last.prize) }

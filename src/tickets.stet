@@ -81,5 +81,9 @@ pub fn Format.check_series(self, series: Int) -> Series fails Refusal {
 }
 
 pub fn Format.read_ticket(self, number: [u8], series: Int) -> Ticket fails Refusal {
+  claim if succeeds {
+    result.number == value_of_digits(number, 10) and result.series == series
+  }
+
   Ticket { number: @read_number(number), series: @check_series(series) }
 }
