@@ -103,6 +103,23 @@ export fn total_range(draw: Draw, range: TicketRange) -> Total fails Refusal {
   // The total is the sum of what check_ticket gives for each ticket.
   claim if succeeds { result.cents == owed }
 
+  // Each ticket is counted once, and as a winner if check_ticket gives it anything.
+  claim if succeeds {
+    result.tickets == (high - low + 1) * (range.last_series - range.first_series + 1)
+  }
+
+  claim if succeeds {
+    result.winners
+      == sum_over(low, high, range.first_series, range.last_series, (number, series) => {
+        if draw.cents_for(number, series) > 0 { 1 } else { 0 }
+      })
+  }
+
+  // Those are the counts that are spoken.
+  claim if succeeds {
+    result.speech == speech.range(result.cents, result.winners, result.tickets)
+  }
+
   // Every range of tickets that exist gets an answer, if its amount fits.
   claim succeeds
     == (format.has_number(range.first_number)
@@ -130,7 +147,15 @@ export fn total_range(draw: Draw, range: TicketRange) -> Total fails Refusal {
     last_series: last.series,
   }
 
-  proof blocks.sum_of_whole_range(block, (number, series) => draw.cents_for(number, series))
+  spec combinations = draw.plan.combinations
+  proof counting.measure_of_whole_range(:cents, draw.offers, combinations, block, (n, s) => {
+    draw.cents_for(n, s)
+  })
+
+  proof counting.measure_of_whole_range(:winners, draw.offers, combinations, block, (n, s) => {
+    if draw.cents_for(n, s) > 0 { 1 } else { 0 }
+  })
+
   tally = counting.tally(draw.offers, draw.plan.combinations, block) else fail :too_large
   Total {
     cents: tally.cents,

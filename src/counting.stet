@@ -10,27 +10,56 @@ import ./tickets { Number, Series, Ticket }
 
 pub data Tally { cents: Cents, winners: Int } where 0 <= winners <= cents
 
-spec fn cents_in(offers: [Offer], combinations: [Combination], block: Block) -> Int {
-  block.sum((number, series) => cents_won(offers, combinations, number, series))
+// What a tally adds up for each ticket: its cents, or one if it wins any.
+pub spec type Measure = cents | winners
+
+pub spec fn Measure.of_ticket(
+  self,
+  offers: [Offer],
+  combinations: [Combination],
+  number: Int,
+  series: Int,
+) -> Int {
+  cents = cents_won(offers, combinations, number, series)
+  match self {
+    :cents => cents
+    :winners => if cents > 0 { 1 } else { 0 }
+  }
 }
 
-pub spec fn is_exact(tally: Tally?, cents: Int) -> Bool {
-  if tally is some(found) { found.cents == cents } else { cents > Int.max_value() }
+spec fn Measure.of_block(self, offers: [Offer], combinations: [Combination], block: Block) -> Int {
+  block.sum((number, series) => @of_ticket(offers, combinations, number, series))
+}
+
+pub spec fn is_exact(
+  tally: Tally?,
+  offers: [Offer],
+  combinations: [Combination],
+  block: Block,
+) -> Bool {
+  cents = Measure.cents.of_block(offers, combinations, block)
+  found = tally else return cents > Int.max_value()
+  found.cents == cents and found.winners == Measure.winners.of_block(offers, combinations, block)
 }
 
 // Returns none if the total doesn't fit in an Int.
 pub fn tally(offers: [Offer], combinations: [Combination], block: Block) -> Tally? {
-  claim is_exact(result, cents_in(offers, combinations, block))
+  claim is_exact(result, offers, combinations, block)
 
   candidates = offers.filter(offer => block.may_match(offer))
-  proof candidates_are_enough(offers, candidates, combinations, block)
+  proof candidates_are_enough(:cents, offers, candidates, combinations, block)
+  proof candidates_are_enough(:winners, offers, candidates, combinations, block)
   parts = block.split(candidates)
   if parts.is_empty() { return tally_alike(candidates, combinations, block) }
 
-  proof parts_add_up(candidates, combinations, block, parts)
+  proof parts_add_up(:cents, candidates, combinations, block, parts)
+  proof parts_add_up(:winners, candidates, combinations, block, parts)
   var sum = Tally { cents: 0, winners: 0 }
   for at, part in parts {
-    invariant sum.cents == parts[..at].sum(done => cents_in(candidates, combinations, done))
+    invariant sum.cents
+      == parts[..at].sum(done => Measure.cents.of_block(candidates, combinations, done))
+    invariant sum.winners
+      == parts[..at].sum(done => Measure.winners.of_block(candidates, combinations, done))
 
     more = try tally(candidates, combinations, part)
     sum = Tally {
@@ -44,9 +73,10 @@ pub fn tally(offers: [Offer], combinations: [Combination], block: Block) -> Tall
 
 fn tally_alike(offers: [Offer], combinations: [Combination], block: Block) -> Tally? {
   proved require every offer in offers { block.is_alike_for(offer) }
-  claim is_exact(result, cents_in(offers, combinations, block))
+  claim is_exact(result, offers, combinations, block)
 
-  proof alike_tickets_multiply(offers, combinations, block)
+  proof alike_tickets_multiply(:cents, offers, combinations, block)
+  proof alike_tickets_multiply(:winners, offers, combinations, block)
   sample = Ticket { number: block.first, series: block.first_series }
   cents = try total_cents(paid_offers(offers, combinations, sample))
   Tally {

@@ -117,6 +117,17 @@ pub proof fn sum_is_limited(block: Block, value: fn(Int, Int) -> Int, limit: fn(
   rest_is_limited(block, block.first, value, limit)
 }
 
+pub proof fn sums_are_equal(block: Block, one: fn(Int, Int) -> Int, other: fn(Int, Int) -> Int) {
+  require every number: Number, series: Series {
+    if block.has(number, series) { one(number, series) == other(number, series) }
+  }
+
+  claim block.sum(one) == block.sum(other)
+
+  sum_is_limited(block, one, other)
+  sum_is_limited(block, other, one)
+}
+
 proof fn rest_is_limited(
   block: Block,
   from: Int,

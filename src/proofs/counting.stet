@@ -1,15 +1,17 @@
-// Why each step of counting keeps the total.
+// Why each step of counting keeps the total, and the count of winners.
 
 part of counting
 
 proof fn candidates_are_enough(
+  measure: Measure,
   offers: [Offer],
   candidates: [Offer],
   combinations: [Combination],
   block: Block,
 ) {
   require candidates == offers.filter(offer => block.may_match(offer))
-  claim cents_in(candidates, combinations, block) == cents_in(offers, combinations, block)
+  claim measure.of_block(candidates, combinations, block)
+    == measure.of_block(offers, combinations, block)
 
   prove every number: Number, series: Series {
     if block.has(number, series) {
@@ -20,15 +22,10 @@ proof fn candidates_are_enough(
     candidates_match_the_same(offers, block, number, series)
   }
 
-  blocks.sum_is_limited(
+  blocks.sums_are_equal(
     block,
-    (n, s) => cents_won(candidates, combinations, n, s),
-    (n, s) => cents_won(offers, combinations, n, s),
-  )
-  blocks.sum_is_limited(
-    block,
-    (n, s) => cents_won(offers, combinations, n, s),
-    (n, s) => cents_won(candidates, combinations, n, s),
+    (n, s) => measure.of_ticket(candidates, combinations, n, s),
+    (n, s) => measure.of_ticket(offers, combinations, n, s),
   )
 }
 
@@ -38,23 +35,38 @@ proof fn candidates_match_the_same(offers: [Offer], block: Block, number: Number
     == matched(offers, number, series)
 }
 
-proof fn parts_add_up(offers: [Offer], combinations: [Combination], block: Block, parts: [Block]) {
+proof fn parts_add_up(
+  measure: Measure,
+  offers: [Offer],
+  combinations: [Combination],
+  block: Block,
+  parts: [Block],
+) {
   require block.split(offers) returns _, block.split(offers) == parts, not parts.is_empty()
-  claim parts.sum(part => cents_in(offers, combinations, part))
-    == cents_in(offers, combinations, block)
-  claim every part in parts { cents_in(offers, combinations, part) >= 0 }
+  claim parts.sum(part => measure.of_block(offers, combinations, part))
+    == measure.of_block(offers, combinations, block)
+  claim every part in parts { measure.of_block(offers, combinations, part) >= 0 }
 
-  blocks.split_keeps_sum(block, offers, (n, s) => cents_won(offers, combinations, n, s))
-  prove every part in parts { cents_in(offers, combinations, part) >= 0 } by {
+  blocks.split_keeps_sum(block, offers, (n, s) => measure.of_ticket(offers, combinations, n, s))
+  prove every part in parts { measure.of_block(offers, combinations, part) >= 0 } by {
     blocks.sum_of_alike(part, (_, _) => 0, 0)
-    blocks.sum_is_limited(part, (_, _) => 0, (n, s) => cents_won(offers, combinations, n, s))
+    blocks.sum_is_limited(
+      part,
+      (_, _) => 0,
+      (n, s) => measure.of_ticket(offers, combinations, n, s),
+    )
   }
 }
 
-proof fn alike_tickets_multiply(offers: [Offer], combinations: [Combination], block: Block) {
+proof fn alike_tickets_multiply(
+  measure: Measure,
+  offers: [Offer],
+  combinations: [Combination],
+  block: Block,
+) {
   require every offer in offers { block.is_alike_for(offer) }
-  claim cents_in(offers, combinations, block)
-    == cents_won(offers, combinations, block.first, block.first_series) * block.tickets()
+  claim measure.of_block(offers, combinations, block)
+    == measure.of_ticket(offers, combinations, block.first, block.first_series) * block.tickets()
 
   sample = cents_won(offers, combinations, block.first, block.first_series)
   prove every number: Number, series: Series {
@@ -67,5 +79,26 @@ proof fn alike_tickets_multiply(offers: [Offer], combinations: [Combination], bl
     )
   }
 
-  blocks.sum_of_alike(block, (n, s) => cents_won(offers, combinations, n, s), sample)
+  each = measure.of_ticket(offers, combinations, block.first, block.first_series)
+  blocks.sum_of_alike(block, (n, s) => measure.of_ticket(offers, combinations, n, s), each)
+}
+
+// Over a whole range, a measure is the sum of any function that agrees with it on each ticket.
+pub proof fn measure_of_whole_range(
+  measure: Measure,
+  offers: [Offer],
+  combinations: [Combination],
+  block: Block,
+  value: fn(Int, Int) -> Int,
+) {
+  require block.shared_digits == 0
+  require every number: Number, series: Series {
+    value(number, series) == measure.of_ticket(offers, combinations, number, series)
+  }
+
+  claim measure.of_block(offers, combinations, block)
+    == blocks.sum_over(block.first, block.last, block.first_series, block.last_series, value)
+
+  blocks.sums_are_equal(block, (n, s) => measure.of_ticket(offers, combinations, n, s), value)
+  blocks.sum_of_whole_range(block, value)
 }
