@@ -42,10 +42,18 @@ pub data Total {
 }
 
 // Compiles a prize plan from its text. The plan doesn't refer to the text afterward.
-export fn compile_plan(text: [u8]) -> Plan fails Mistake { Plan.compile(text) }
+export fn compile_plan(text: [u8]) -> Plan fails Mistake {
+  claim terminates
+
+  Plan.compile(text)
+}
 
 // Reads a draw's results from their text. The draw doesn't refer to the plan or the text afterward.
-export fn read_draw(plan: Plan, text: [u8]) -> Draw fails Mistake { Draw.read(plan, text) }
+export fn read_draw(plan: Plan, text: [u8]) -> Draw fails Mistake {
+  claim terminates
+
+  Draw.read(plan, text)
+}
 
 // Works out what a ticket won. Pass its number as it's printed, with any leading zeros.
 export fn check_ticket(draw: Draw, number: [u8], series: Int) -> Winnings fails Refusal {
@@ -78,6 +86,8 @@ export fn check_ticket(draw: Draw, number: [u8], series: Int) -> Winnings fails 
   claim if succeeds {
     speech.opens_with_amount(result.speech, speech.amount(result.cents))
   }
+
+  claim terminates
 
   ticket = draw.plan.format.read_ticket(number, series)
   paid = draw.paid_to(ticket)
@@ -134,6 +144,8 @@ export fn total_range(draw: Draw, range: TicketRange) -> Total fails Refusal {
   claim if succeeds {
     speech.opens_with_amount(result.speech, speech.amount(result.cents))
   }
+
+  claim terminates
 
   first = draw.plan.format.read_ticket(range.first_number, range.first_series)
   last = draw.plan.format.read_ticket(range.last_number, range.last_series)

@@ -89,10 +89,17 @@ pub fn Block.split(self, offers: [Offer]) -> List<Block> {
     every offer in offers { @is_alike_for(offer) }
   }
 
+  claim every part in result { part.room_to_split() < @room_to_split() }
+
   if @has_longer_ending(offers) { return @split_by_next_digit() }
   if @number_cut(offers) is some(cut) { return @split_at_number(cut) }
   if @series_cut(offers) is some(cut) { return @split_at_series(cut) }
   []
+}
+
+// Every split uses some of this up, so splitting comes to an end.
+pub spec fn Block.room_to_split(self) -> Int {
+  (max_digits - @shared_digits) + (@last - @first) + (@last_series - @first_series)
 }
 
 pub spec fn Block.is_alike_for(self, offer: Offer) -> Bool {

@@ -44,6 +44,8 @@ pub spec fn is_exact(
 
 // Returns none if the total doesn't fit in an Int.
 pub fn tally(offers: [Offer], combinations: [Combination], block: Block) -> Tally? {
+  decreases block.room_to_split()
+  claim terminates
   claim is_exact(result, offers, combinations, block)
 
   candidates = offers.filter(offer => block.may_match(offer))
