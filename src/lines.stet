@@ -11,13 +11,34 @@ pub data Line { number: Size, keyword: Text, arguments: List<Text> }
 
 const byte_order_mark: [u8; 3] = [0xef, 0xbb, 0xbf]
 
+// Each line of a text, without its comment.
+pub spec fn statements(text: [u8]) -> [[u8]] {
+  (text.strip_prefix([0xef, 0xbb, 0xbf]) else text).parts('\n').map(line => line.cut('#').0)
+}
+
+pub spec fn Line.words(self) -> [[u8]] { [@keyword.bytes] + @arguments.map(word => word.bytes) }
+
 // Leaves out blank lines, and comments, which begin with # and may be in any encoding.
 pub fn read_lines(text: [u8]) -> List<Line> fails Mistake {
+  claim succeeds == every statement in statements(text) { statement.utf8() is not none }
+
+  // No line is lost, added or moved, and each has just the words that were written on it.
+  claim if succeeds {
+    result.map(line => line.words())
+      == statements(text).map(statement => statement.word_list()).filter(words => words.size > 0)
+  }
+
   var lines = List<Line>()
   for index, bytes in (text.strip_prefix(byte_order_mark) else text).split('\n').list() {
+    invariant every done in statements(text)[..index] { done.utf8() is not none }
+    invariant lines.map(line => line.words())
+      == statements(text)[..index].map(done => done.word_list()).filter(words => words.size > 0)
+
     (code, _) = bytes.cut('#')
     statement = code.utf8() else fail Mistake { line: index + 1, message: "this line isn't UTF-8" }
     words = statement.words().map(word => copy word)
+    prove code == statements(text)[index]
+    prove words.map(word => word.bytes) == code.word_list()
     if not words.is_empty() {
       lines.push(Line { number: index + 1, keyword: words[0], arguments: words[1..] })
     }
@@ -28,8 +49,14 @@ pub fn read_lines(text: [u8]) -> List<Line> fails Mistake {
 
 pub fn Line.mistake(self, take message: Text) -> Mistake { Mistake { line: @number, message } }
 
+pub spec fn is_digits(word: [u8]) -> Bool {
+  word.size > 0 and every byte in word { '0' <= byte <= '9' }
+}
+
 pub fn Line.read_count(self, word: Str, most: Int) -> Int fails Mistake {
   claim if succeeds { 1 <= result <= most }
+  claim succeeds == (is_digits(word) and 1 <= value_of_digits(word, 10) <= most)
+  claim if succeeds { result == value_of_digits(word, 10) }
 
   if word.parse_digits(10) is some(count) and 1 <= count <= most { return count }
   fail @mistake("expected a number from 1 to {most}, not '{word}'")
@@ -41,6 +68,12 @@ pub fn missing_line(keyword: Str) -> Mistake {
 
 // Finds the line that begins with a keyword, and refuses a second one.
 pub fn only_line(lines: [Line], keyword: Str) -> Line? fails Mistake {
+  claim succeeds == (lines.count(line => line.keyword == keyword) <= 1)
+  claim if succeeds and result is some(only) { lines.has(only) and only.keyword == keyword }
+  claim every line in lines {
+    if succeeds and line.keyword == keyword { result == line }
+  }
+
   found = lines.filter(line => line.keyword == keyword)
   if found.size > 1 { fail found[1].mistake("'{keyword}' is given twice") }
   found.first()
