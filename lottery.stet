@@ -7,8 +7,8 @@ must only panic explicitly
 
 import ./src/blocks { Block, sum_over }
 import ./src/counting
-import ./src/draw { Draw }
-import ./src/lines { Mistake }
+import ./src/draw { Draw, Drawn, are_complete, are_written_in }
+import ./src/lines { Mistake, read_lines }
 import ./src/payout { Cents, total_cents }
 import ./src/plan { Plan }
 import ./src/speech
@@ -50,6 +50,22 @@ export fn compile_plan(text: [u8]) -> Plan fails Mistake {
 
 // Reads a draw's results from their text. The draw doesn't refer to the plan or the text afterward.
 export fn read_draw(plan: Plan, text: [u8]) -> Draw fails Mistake {
+  // The draw has the plan's prizes, and the numbers and series that the text gives.
+  claim if succeeds {
+    identical(result.plan, plan)
+      and read_lines(text) returns written
+      and are_written_in(result.results, plan, written)
+  }
+
+  // A text that gives all that the plan needs is never refused.
+  claim every results: List<Drawn> {
+    if read_lines(text) returns written
+        and are_written_in(results, plan, written)
+        and are_complete(results, plan) {
+      succeeds
+    }
+  }
+
   claim terminates
 
   Draw.read(plan, text)

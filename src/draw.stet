@@ -2,7 +2,7 @@
 
 part proofs/draw
 
-import ./lines { Line, Mistake, missing_line, only_line, read_lines }
+import ./lines { Line, Mistake, is_digits, missing_line, only_line, read_lines }
 import ./payout {
   Offer, can_combine, cents_won, chosen, is_most_valuable_first, matched, paid_offers,
 }
@@ -24,7 +24,7 @@ pub type Draw {
   claim every id in 0..@offers.size { @offers[id] == offer_for(@plan, @results, id) }
   claim is_most_valuable_first(@offers)
 
-spec fn are_complete(results: [Drawn], plan: Plan) -> Bool {
+pub spec fn are_complete(results: [Drawn], plan: Plan) -> Bool {
   results.size == plan.extractions.size
     and (every drawn in results { drawn.number < ten_to(plan.format.digits) })
     and every prize in plan.prizes {
@@ -32,8 +32,42 @@ spec fn are_complete(results: [Drawn], plan: Plan) -> Bool {
     }
 }
 
+// The lines give each of the plan's drawn numbers once, and say nothing else.
+pub spec fn are_written_in(results: [Drawn], plan: Plan, all_lines: [Line]) -> Bool {
+  results.size == plan.extractions.size
+    and (every line in all_lines { plan.extractions.has(line.keyword) })
+    and every at, name in plan.extractions {
+      results[at].is_written_in(all_lines, name, plan.format)
+    }
+}
+
+spec fn Drawn.is_written_in(self, all_lines: [Line], name: Str, format: Format) -> Bool {
+  all_lines.count(line => line.keyword == name) == 1 and every line in all_lines {
+    if line.keyword == name { @is_written_as(line.arguments, format) }
+  }
+}
+
+spec fn Drawn.is_written_as(self, words: [Text], format: Format) -> Bool {
+  [number, ..] = words else return false
+  if not format.has_number(number) or @number != value_of_digits(number, 10) { return false }
+  series = @series else return words.size == 1
+  [_, "series", word] = words else return false
+  is_digits(word) and series == value_of_digits(word, 10) and 1 <= series <= format.last_series
+}
+
 pub fn Draw.read(plan: Plan, text: [u8]) -> Draw fails Mistake {
   claim if succeeds { identical(result.plan, plan) }
+  claim if succeeds {
+    read_lines(text) returns written and are_written_in(result.results, plan, written)
+  }
+
+  claim every results: List<Drawn> {
+    if read_lines(text) returns written
+        and are_written_in(results, plan, written)
+        and are_complete(results, plan) {
+      succeeds
+    }
+  }
 
   all_lines = read_lines(text)
   for line in all_lines {
@@ -44,6 +78,11 @@ pub fn Draw.read(plan: Plan, text: [u8]) -> Draw fails Mistake {
 
   var results = List<Drawn>()
   for extraction, name in plan.extractions {
+    invariant results.size == extraction
+    invariant every at, done in results {
+      done.is_written_in(all_lines, plan.extractions[at], plan.format)
+    }
+
     line = only_line(all_lines, name) else fail missing_line(name)
     drawn = read_drawn(line, plan.format)
     if drawn.series is none
@@ -60,6 +99,10 @@ pub fn Draw.read(plan: Plan, text: [u8]) -> Draw fails Mistake {
 
 fn read_drawn(line: Line, format: Format) -> Drawn {
   claim if succeeds { result.number < ten_to(format.digits) }
+  claim if succeeds { result.is_written_as(line.arguments, format) }
+  claim every drawn: Drawn {
+    if drawn.is_written_as(line.arguments, format) { succeeds and result == drawn }
+  }
 
   if line.arguments is not [_] | [_, "series", _] {
     fail line.mistake("expected '{line.keyword} NUMBER [series SERIES]'")
