@@ -1,5 +1,6 @@
 // Compiles the text of a prize plan. README.md describes the language.
 
+import ./grammar
 import ./lines { Line, Mistake, missing_line, only_line, read_lines }
 import ./payout { Cents, Combination, PrizeId }
 import ./rules { Rule }
@@ -29,7 +30,9 @@ pub type Plan {
   }
 
 pub spec fn Prize.fits(self, format: Format, extractions: Int) -> Bool {
-  @rule.fits(format.digits) and @extraction < extractions
+  @rule.fits(format.digits)
+    and @extraction < extractions
+    and if @needs_series { format.last_series >= 1 }
 }
 
 pub fn Plan.compile(text: [u8]) -> Plan fails Mistake {
@@ -49,6 +52,11 @@ pub fn Plan.compile(text: [u8]) -> Plan fails Mistake {
 }
 
 fn read_format(all_lines: [Line]) -> Format {
+  claim if succeeds { grammar.gives_format(all_lines, result) }
+  claim every format: Format {
+    if grammar.gives_format(all_lines, format) { succeeds and result == format }
+  }
+
   digits_line = only_line(all_lines, "digits") else fail missing_line("digits")
   digits = read_setting(digits_line, max_digits)
   series_line = only_line(all_lines, "series") else return Format { digits, last_series: no_series }
@@ -63,6 +71,11 @@ fn read_setting(line: Line, most: Int) -> Int {
 }
 
 fn read_extractions(all_lines: [Line]) -> List<Text> {
+  claim if succeeds { grammar.gives_extractions(all_lines, result) }
+  claim every names: List<Text> {
+    if grammar.gives_extractions(all_lines, names) { succeeds and result == names }
+  }
+
   line = only_line(all_lines, "drawn") else fail missing_line("drawn")
   if line.arguments.is_empty() { fail line.mistake("expected 'drawn NAME...'") }
   for at, name in line.arguments {
@@ -94,6 +107,13 @@ fn read_prizes(all_lines: [Line], format: Format, extractions: [Text]) -> List<P
 
 fn read_prize(line: Line, format: Format, extractions: [Text]) -> Prize {
   claim if succeeds { result.fits(format, extractions.size) }
+  claim if succeeds { grammar.spells_prize(line.arguments, result, extractions) }
+  claim every prize: Prize {
+    if grammar.spells_prize(line.arguments, prize, extractions)
+        and prize.fits(format, extractions.size) {
+      succeeds and result.name == prize.name
+    }
+  }
 
   needs_series = line.arguments is [.., "with", "series"]
   if needs_series and format.last_series == no_series {
@@ -117,6 +137,8 @@ fn read_prize(line: Line, format: Format, extractions: [Text]) -> Prize {
 // The cents follow a point or a comma. Three places are refused even if they're zeros, because in
 // Spain 35.000 is thirty-five thousand.
 fn read_euros(word: Str) -> Cents? {
+  claim every cents: Cents { (result == cents) == grammar.spells_euros(word, cents) }
+
   (whole, decimals) = if word.has(',') { word.cut(',') } else { word.cut('.') }
   places = decimals else "00"
   if whole.is_empty() or not 1 <= places.size <= 2 { return none }
@@ -126,6 +148,9 @@ fn read_euros(word: Str) -> Cents? {
 
 fn read_rule(line: Line, words: [Text], format: Format) -> Rule {
   claim if succeeds { result.fits(format.digits) }
+  claim every rule: Rule {
+    (succeeds and result == rule) == (grammar.spells_rule(words, rule) and rule.fits(format.digits))
+  }
 
   match words {
     ["full"] => :full

@@ -1,0 +1,79 @@
+// What each line of a plan means, as README.md describes it. Only claims use this. It's kept apart
+// from the code that reads a plan, so that one slip can't change both.
+
+import ./lines { Line, is_digits }
+import ./plan { Prize }
+import ./rules { Rule }
+import ./tickets { Format }
+
+pub spec fn gives_format(all_lines: [Line], format: Format) -> Bool {
+  gives_setting(all_lines, "digits", format.digits)
+    and if format.last_series == 0 {
+      every line in all_lines { line.keyword != "series" }
+    } else {
+      gives_setting(all_lines, "series", format.last_series)
+    }
+}
+
+spec fn gives_setting(all_lines: [Line], keyword: Str, count: Int) -> Bool {
+  all_lines.count(line => line.keyword == keyword) == 1 and every line in all_lines {
+    if line.keyword == keyword { line.arguments is [word] and spells_count(word, count) }
+  }
+}
+
+pub spec fn spells_count(word: [u8], count: Int) -> Bool {
+  is_digits(word) and count == value_of_digits(word, 10) and count >= 1
+}
+
+pub spec fn gives_extractions(all_lines: [Line], names: [Text]) -> Bool {
+  all_lines.count(line => line.keyword == "drawn") == 1
+    and (every line in all_lines {
+      if line.keyword == "drawn" { line.arguments == names }
+    })
+    and names.size >= 1
+    and every j in 0..names.size {
+      every i in 0..j { names[i] != names[j] }
+    }
+}
+
+// The words are NAME EUROS RULE of DRAWN, and then `with series` if the prize needs it.
+pub spec fn spells_prize(words: [Text], prize: Prize, extractions: [Text]) -> Bool {
+  end = if prize.needs_series { words.size - 2 } else { words.size }
+  end >= 5
+    and words[0] == prize.name
+    and prize.name is not "all" | "with"
+    and spells_euros(words[1], prize.cents)
+    and spells_rule(words[2..end - 2], prize.rule)
+    and words[end - 2] == "of"
+    and prize.extraction < extractions.size
+    and words[end - 1] == extractions[prize.extraction]
+    and if prize.needs_series { words[end] == "with" and words[end + 1] == "series" }
+}
+
+pub spec fn spells_euros(word: [u8], cents: Int) -> Bool {
+  cents >= 1
+    and (is_digits(word) and cents == 100 * value_of_digits(word, 10)
+      or spells_decimal(word, word.size - 2, 10, cents)
+      or spells_decimal(word, word.size - 3, 1, cents))
+}
+
+// Whole euros come before the point, and what follows it counts units of this many cents.
+spec fn spells_decimal(word: [u8], point: Int, unit: Int, cents: Int) -> Bool {
+  point >= 0
+    and point < word.size
+    and word[point] is '.' | ','
+    and is_digits(word[..point])
+    and is_digits(word[point + 1..])
+    and cents
+      == 100 * value_of_digits(word[..point], 10) + unit * value_of_digits(word[point + 1..], 10)
+}
+
+pub spec fn spells_rule(words: [Text], rule: Rule) -> Bool {
+  match rule {
+    :full => words is ["full"]
+    :first(count) => words is ["first", word] and spells_count(word, count)
+    :last(count) => words is ["last", word] and spells_count(word, count)
+    :neighbors => words is ["neighbors"]
+    :wrapping_neighbors => words is ["wrapping", "neighbors"]
+  }
+}
