@@ -36,8 +36,61 @@ pub spec fn gives_extractions(all_lines: [Line], names: [Text]) -> Bool {
     }
 }
 
+// There's a prize for each `prize` line and no other, and each has a name of its own.
+pub spec fn gives_prizes(all_lines: [Line], prizes: [Prize], extractions: [Text]) -> Bool {
+  prizes.size >= 1
+    and (every prize in prizes {
+      any line in all_lines { defines(line, prize, extractions) }
+    })
+    and (every line in all_lines {
+      if line.keyword == "prize" {
+        any prize in prizes { defines(line, prize, extractions) }
+      }
+    })
+    and (every j in 0..prizes.size {
+      every i in 0..j { prizes[i].name != prizes[j].name }
+    })
+    and every j in 0..all_lines.size {
+      every i in 0..j { not name_the_same_prize(all_lines[i], all_lines[j]) }
+    }
+}
+
+pub spec fn defines(line: Line, prize: Prize, extractions: [Text]) -> Bool {
+  line.keyword == "prize" and spells_prize(line.arguments, prize, extractions)
+}
+
+pub spec fn is_about(line: Line, name: Text) -> Bool {
+  line.keyword == "prize" and line.arguments is [first, ..] and first == name
+}
+
+pub spec fn name_the_same_prize(one: Line, other: Line) -> Bool {
+  one.keyword == "prize" and one.arguments is [name, ..] and is_about(other, name)
+}
+
+pub spec fn is_written_before(all_lines: [Line], one: Prize, other: Prize) -> Bool {
+  every i, line in all_lines {
+    every j, other_line in all_lines {
+      if is_about(line, one.name) and is_about(other_line, other.name) { i < j }
+    }
+  }
+}
+
+// The more valuable of two prizes comes first, or if they're equal, the one that's written first.
+pub spec fn is_ranked(all_lines: [Line], prizes: [Prize]) -> Bool {
+  every j in 0..prizes.size {
+    every i in 0..j {
+      prizes[i].cents > prizes[j].cents
+        or prizes[i].cents == prizes[j].cents and is_written_before(all_lines, prizes[i], prizes[j])
+    }
+  }
+}
+
 // The words are NAME EUROS RULE of DRAWN, and then `with series` if the prize needs it.
 pub spec fn spells_prize(words: [Text], prize: Prize, extractions: [Text]) -> Bool {
+  opaque
+
+  claim if result { words.size >= 5 and words[0] == prize.name }
+
   end = if prize.needs_series { words.size - 2 } else { words.size }
   end >= 5
     and words[0] == prize.name

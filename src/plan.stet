@@ -45,7 +45,7 @@ pub fn Plan.compile(text: [u8]) -> Plan fails Mistake {
 
   format = read_format(all_lines)
   extractions = read_extractions(all_lines)
-  prizes = read_prizes(all_lines, format, extractions).sorted_by(prize => -prize.cents)
+  prizes = ranked_prizes(all_lines, format, extractions)
   combinations =
     all_lines.filter(line => line.keyword == "combine").map(line => read_combination(line, prizes))
   Plan { format, extractions, prizes, combinations }
@@ -85,13 +85,56 @@ fn read_extractions(all_lines: [Line]) -> List<Text> {
   line.arguments
 }
 
+fn ranked_prizes(all_lines: [Line], format: Format, extractions: [Text]) -> List<Prize> {
+  claim if succeeds {
+    every prize in result { prize.fits(format, extractions.size) }
+  }
+
+  claim if succeeds { grammar.gives_prizes(all_lines, result, extractions) }
+  claim if succeeds { grammar.is_ranked(all_lines, result) }
+  claim every prizes: List<Prize> {
+    if grammar.gives_prizes(all_lines, prizes, extractions)
+        and (every prize in prizes { prize.fits(format, extractions.size) }) {
+      succeeds
+    }
+  }
+
+  // The sort is stable, so equal prizes stay as they were written.
+  read_prizes(all_lines, format, extractions).sorted_by(prize => -prize.cents)
+}
+
 fn read_prizes(all_lines: [Line], format: Format, extractions: [Text]) -> List<Prize> {
   claim if succeeds {
     every prize in result { prize.fits(format, extractions.size) }
   }
 
+  claim if succeeds { grammar.gives_prizes(all_lines, result, extractions) }
+  claim if succeeds {
+    every j in 0..result.size {
+      every i in 0..j { grammar.is_written_before(all_lines, result[i], result[j]) }
+    }
+  }
+
+  claim every prizes: List<Prize> {
+    if grammar.gives_prizes(all_lines, prizes, extractions)
+        and (every prize in prizes { prize.fits(format, extractions.size) }) {
+      succeeds
+    }
+  }
+
   var prizes = List<Prize>()
-  for line in all_lines {
+  for at, line in all_lines {
+    invariant prizes.is_empty() or grammar.gives_prizes(all_lines[..at], prizes, extractions)
+    invariant if prizes.is_empty() {
+      every done in all_lines[..at] { done.keyword != "prize" }
+    }
+
+    invariant every j in 0..prizes.size {
+      every i in 0..j {
+        grammar.is_written_before(all_lines[..at], prizes[i], prizes[j])
+      }
+    }
+
     if line.keyword != "prize" { continue }
     prize = read_prize(line, format, extractions)
     if prizes.any(earlier => earlier.name == prize.name) {
