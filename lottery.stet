@@ -8,6 +8,7 @@ must only panic explicitly
 import ./src/blocks { Block, sum_over }
 import ./src/counting
 import ./src/draw { Draw, Drawn, are_complete, are_written_in }
+import ./src/grammar
 import ./src/lines { Mistake, read_lines }
 import ./src/payout { Cents, total_cents }
 import ./src/plan { Plan }
@@ -43,6 +44,16 @@ pub data Total {
 
 // Compiles a prize plan from its text. The plan doesn't refer to the text afterward.
 export fn compile_plan(text: [u8]) -> Plan fails Mistake {
+  // The plan is just what the text says.
+  claim if succeeds {
+    read_lines(text) returns written and grammar.gives_plan(written, result)
+  }
+
+  // A text that says what some plan holds is never refused.
+  claim every plan: Plan {
+    if read_lines(text) returns written and grammar.gives_plan(written, plan) { succeeds }
+  }
+
   claim terminates
 
   Plan.compile(text)

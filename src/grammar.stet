@@ -2,9 +2,22 @@
 // from the code that reads a plan, so that one slip can't change both.
 
 import ./lines { Line, is_digits }
-import ./plan { Prize }
+import ./payout { Combination, can_combine }
+import ./plan { Plan, Prize }
 import ./rules { Rule }
 import ./tickets { Format }
+
+// The lines say all that's in the plan, and nothing else.
+pub spec fn gives_plan(all_lines: [Line], plan: Plan) -> Bool {
+  (every line in all_lines {
+    line.keyword is "digits" | "series" | "drawn" | "prize" | "combine"
+  })
+    and gives_format(all_lines, plan.format)
+    and gives_extractions(all_lines, plan.extractions)
+    and gives_prizes(all_lines, plan.prizes, plan.extractions)
+    and is_ranked(all_lines, plan.prizes)
+    and gives_combinations(all_lines, plan.combinations, plan.prizes)
+}
 
 pub spec fn gives_format(all_lines: [Line], format: Format) -> Bool {
   gives_setting(all_lines, "digits", format.digits)
@@ -21,7 +34,7 @@ spec fn gives_setting(all_lines: [Line], keyword: Str, count: Int) -> Bool {
   }
 }
 
-pub spec fn spells_count(word: [u8], count: Int) -> Bool {
+spec fn spells_count(word: [u8], count: Int) -> Bool {
   is_digits(word) and count == value_of_digits(word, 10) and count >= 1
 }
 
@@ -47,23 +60,27 @@ pub spec fn gives_prizes(all_lines: [Line], prizes: [Prize], extractions: [Text]
         any prize in prizes { defines(line, prize, extractions) }
       }
     })
-    and (every j in 0..prizes.size {
-      every i in 0..j { prizes[i].name != prizes[j].name }
-    })
+    and have_own_names(prizes)
     and every j in 0..all_lines.size {
       every i in 0..j { not name_the_same_prize(all_lines[i], all_lines[j]) }
     }
 }
 
-pub spec fn defines(line: Line, prize: Prize, extractions: [Text]) -> Bool {
+pub spec fn have_own_names(prizes: [Prize]) -> Bool {
+  every j in 0..prizes.size {
+    every i in 0..j { prizes[i].name != prizes[j].name }
+  }
+}
+
+spec fn defines(line: Line, prize: Prize, extractions: [Text]) -> Bool {
   line.keyword == "prize" and spells_prize(line.arguments, prize, extractions)
 }
 
-pub spec fn is_about(line: Line, name: Text) -> Bool {
+spec fn is_about(line: Line, name: Text) -> Bool {
   line.keyword == "prize" and line.arguments is [first, ..] and first == name
 }
 
-pub spec fn name_the_same_prize(one: Line, other: Line) -> Bool {
+spec fn name_the_same_prize(one: Line, other: Line) -> Bool {
   one.keyword == "prize" and one.arguments is [name, ..] and is_about(other, name)
 }
 
@@ -129,4 +146,56 @@ pub spec fn spells_rule(words: [Text], rule: Rule) -> Bool {
     :neighbors => words is ["neighbors"]
     :wrapping_neighbors => words is ["wrapping", "neighbors"]
   }
+}
+
+// Two prizes combine exactly when a `combine` line says so, and none combines with itself.
+pub spec fn gives_combinations(
+  all_lines: [Line],
+  combinations: [Combination],
+  prizes: [Prize],
+) -> Bool {
+  are_combine_lines_valid(all_lines, prizes) and every a, one in prizes {
+    every b, other in prizes {
+      can_combine(combinations, a, b)
+        == (a != b and any line in all_lines {
+          line.keyword == "combine"
+            and (puts_with(line.arguments, one, other) or puts_with(line.arguments, other, one))
+        })
+    }
+  }
+}
+
+pub spec fn are_combine_lines_valid(all_lines: [Line], prizes: [Prize]) -> Bool {
+  every line in all_lines {
+    if line.keyword == "combine" { spells_combination(line.arguments, prizes) }
+  }
+}
+
+// The words are two lists of prizes on either side of `with`, or else one group.
+pub spec fn spells_combination(words: [Text], prizes: [Prize]) -> Bool {
+  if words.find("with") is some(at) {
+    0 < at < words.size - 1
+      and are_known(words[..at], prizes)
+      and are_known(words[at + 1..], prizes)
+  } else {
+    (words.size >= 2 or words is ["all"]) and are_known(words, prizes)
+  }
+}
+
+pub spec fn are_known(words: [Text], prizes: [Prize]) -> Bool {
+  every word in words {
+    word == "all" or any prize in prizes { prize.name == word }
+  }
+}
+
+pub spec fn puts_with(words: [Text], one: Prize, other: Prize) -> Bool {
+  if words.find("with") is some(at) {
+    mentions(words[..at], one) and mentions(words[at + 1..], other)
+  } else {
+    mentions(words, one) and mentions(words, other)
+  }
+}
+
+pub spec fn mentions(words: [Text], prize: Prize) -> Bool {
+  words.has(prize.name) or words.has("all")
 }

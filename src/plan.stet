@@ -36,6 +36,14 @@ pub spec fn Prize.fits(self, format: Format, extractions: Int) -> Bool {
 }
 
 pub fn Plan.compile(text: [u8]) -> Plan fails Mistake {
+  claim if succeeds {
+    read_lines(text) returns written and grammar.gives_plan(written, result)
+  }
+
+  claim every plan: Plan {
+    if read_lines(text) returns written and grammar.gives_plan(written, plan) { succeeds }
+  }
+
   all_lines = read_lines(text)
   for line in all_lines {
     if line.keyword is not "digits" | "series" | "drawn" | "prize" | "combine" {
@@ -46,9 +54,7 @@ pub fn Plan.compile(text: [u8]) -> Plan fails Mistake {
   format = read_format(all_lines)
   extractions = read_extractions(all_lines)
   prizes = ranked_prizes(all_lines, format, extractions)
-  combinations =
-    all_lines.filter(line => line.keyword == "combine").map(line => read_combination(line, prizes))
-  Plan { format, extractions, prizes, combinations }
+  Plan { format, extractions, prizes, combinations: read_combinations(all_lines, prizes) }
 }
 
 fn read_format(all_lines: [Line]) -> Format {
@@ -205,7 +211,26 @@ fn read_rule(line: Line, words: [Text], format: Format) -> Rule {
   }
 }
 
+fn read_combinations(all_lines: [Line], prizes: [Prize]) -> List<Combination> {
+  proved require grammar.have_own_names(prizes)
+  claim succeeds == grammar.are_combine_lines_valid(all_lines, prizes)
+  claim if succeeds { grammar.gives_combinations(all_lines, result, prizes) }
+
+  all_lines.filter(line => line.keyword == "combine").map(line => read_combination(line, prizes))
+}
+
 fn read_combination(line: Line, prizes: [Prize]) -> Combination {
+  proved require grammar.have_own_names(prizes)
+  claim succeeds == grammar.spells_combination(line.arguments, prizes)
+  claim if succeeds {
+    every a, one in prizes {
+      every b, other in prizes {
+        (result.left.has(a) and result.right.has(b))
+          == grammar.puts_with(line.arguments, one, other)
+      }
+    }
+  }
+
   names = line.arguments
   if names.find("with") is some(at) and 0 < at < names.size - 1 {
     return Combination {
@@ -223,6 +248,12 @@ fn read_combination(line: Line, prizes: [Prize]) -> Combination {
 }
 
 fn find_prizes(line: Line, names: [Text], prizes: [Prize]) -> Set<PrizeId> {
+  proved require grammar.have_own_names(prizes)
+  claim succeeds == grammar.are_known(names, prizes)
+  claim if succeeds {
+    every id, prize in prizes { result.has(id) == grammar.mentions(names, prize) }
+  }
+
   var found = Set<PrizeId>()
   for name in names {
     if name == "all" {
