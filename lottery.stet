@@ -94,6 +94,11 @@ export fn check_ticket(draw: Draw, number: [u8], series: Int) -> Winnings fails 
     result.cents == owed and result.awards.sum(award => award.cents) == owed
   }
 
+  // The reason for a refusal is true.
+  claim if fails why {
+    format.is_fault(why, number, series) or why is :too_large and owed > Int.max_value()
+  }
+
   // The awards are exactly the prizes that the ticket wins, and those are the ones that are spoken.
   claim if succeeds {
     won = draw.prizes_won(format.read_ticket(number, series))
@@ -166,6 +171,14 @@ export fn total_range(draw: Draw, range: TicketRange) -> Total fails Refusal {
       and low <= high
       and range.first_series <= range.last_series
       and owed <= Int.max_value())
+
+  // The reason for a refusal is true.
+  claim if fails why {
+    format.is_fault(why, range.first_number, range.first_series)
+      or format.is_fault(why, range.last_number, range.last_series)
+      or why is :backward_range and (low > high or range.first_series > range.last_series)
+      or why is :too_large and owed > Int.max_value()
+  }
 
   // The amount is spoken first.
   claim if succeeds {

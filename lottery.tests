@@ -49,6 +49,17 @@ test "a bad scan isn't taken for a losing ticket" {
   expect check_ticket(draw, "04721", each(no_series, 56)) fails :no_such_series(55)
 }
 
+test "whatever is scanned, a refusal can't be heard as an amount" (number: List<u8>, series: Int) {
+  draw = draw_of(coupon_plan, coupon_results)
+  for scanned in [number, copy "04721".bytes] {
+    _ = check_ticket(draw, scanned, series) catch why {
+      spoken = refusal_speech(why)
+      expect spoken.starts_with("Número no válido. ") or spoken.starts_with("Serie no válida. ")
+      continue
+    }
+  }
+}
+
 test "winnings that don't fit in 64 bits are refused" {
   draw = draw_of(
     """

@@ -54,6 +54,16 @@ pub spec fn Format.has_series(self, series: Int) -> Bool {
   1 <= series <= @last_series or series == 0 and @last_series == 0
 }
 
+// Says whether a refusal names something that's really wrong with a scan.
+pub spec fn Format.is_fault(self, why: Refusal, number: [u8], series: Int) -> Bool {
+  match why {
+    :not_digits => any byte in number { byte is not '0'..='9' }
+    :wrong_length(digits) => digits == @digits and number.size != digits
+    :no_such_series(last) => last == @last_series and not @has_series(series)
+    :backward_range | :too_large => false
+  }
+}
+
 // A short number is refused and not padded with zeros, since it may be a scan that lost a digit.
 pub fn Format.read_number(self, text: [u8]) -> Number fails Refusal {
   claim if succeeds { text.size == @digits and text.parse_digits(10) == result }
