@@ -77,6 +77,7 @@ fn tally_alike(offers: [Offer], combinations: [Combination], block: Block) -> Ta
   proved require every offer in offers { block.is_alike_for(offer) }
   claim is_exact(result, offers, combinations, block)
 
+  // One ticket stands for the whole block, both in its cents and in whether it wins.
   proof alike_tickets_multiply(:cents, offers, combinations, block)
   proof alike_tickets_multiply(:winners, offers, combinations, block)
   sample = Ticket { number: block.first, series: block.first_series }

@@ -30,7 +30,6 @@ pub fn read_lines(text: [u8]) -> List<Line> fails Mistake {
 
   var lines = List<Line>()
   for index, bytes in (text.strip_prefix(byte_order_mark) else text).split('\n').list() {
-    invariant every done in statements(text)[..index] { done.utf8() is not none }
     invariant lines.map(line => line.words())
       == statements(text)[..index].map(done => done.word_list()).filter(words => words.size > 0)
 
