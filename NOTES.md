@@ -2,6 +2,7 @@
 
 ## Open questions
 - **Should two small prizes beat one larger prize?** Say a ticket matches a prize of 10 euros that combines with nothing, and two of 6 euros that combine with each other. The spec says "the most valuable one", so it gets 10 euros and not 12, which is less than a ticket that matches only the two small prizes. A plan avoids this if each prize is worth at least all that it displaces.
+- **Which of two equal prizes should be paid?** The spec doesn't say, and it can change the amount. Say a ticket matches two prizes of 6 euros that don't combine, and only one of them combines with a third, of 1 euro. The one that's written first in the plan is paid, so the ticket gets 6 or 7 euros by the order of the lines. A plan favors the customer by writing first the one that combines with more.
 - **Which language is spoken?** The spec doesn't say. What a vendor hears is in Spanish, and in euros. Plans and draws, and the mistakes found in them, are in English.
 
 ## Rules that must always hold
@@ -16,6 +17,7 @@
 - Of two equal prizes that don't combine, the one that's written first in the plan is paid, even if the other would have combined with more.
 - A losing ticket is spoken amount first too: "Cero euros. Sin premio."
 - A number with too few digits is refused, and not padded with zeros.
+- A series that isn't plain digits, such as `x`, `-1` or `+17`, is refused aloud, just as one that doesn't exist is.
 - A range includes both ends, and covers each of its numbers in each of its series. One that runs backward is refused, even if the plan's neighbors wrap around.
 - A drawn number other than the first is spoken by its place in the `drawn` line, as in "de la segunda extracción". Names from the plan are never spoken.
 - Every drawn number has all of the plan's digits, even if its prizes only look at the last.

@@ -52,18 +52,30 @@ A draw has a line for each drawn number, as in [examples/coupon.draw](examples/c
 The time to total a range depends on the plan, and not on the range's size. All 5.5 million tickets of the example take under 2 ms, and 20 million tickets with 1,900 prizes take 35 ms. Many leading and final digit prizes on many drawn numbers are the slow case: with 12 digits, 480 prizes on 10 numbers take a second, and 4,400 on 100 numbers take over a minute.
 
 ## What's proved
-These hold for every plan and draw, once they've been read.
+These hold for every input, and are claimed on the calls in [lottery.stet](lottery.stet).
+
+**Plans and draws.** [src/grammar.stet](src/grammar.stet) says what each line of a plan means.
+- A plan has just the digits, series, drawn numbers and prizes that its text gives, to the cent. Two prizes combine exactly when a `combine` line says so, whether by sides, as a group or through `all`.
+- A draw has just the numbers and series that its text gives.
+- A plan or a draw is accepted exactly when it's well formed and within the limits above. An amount has to fit in 64 bits.
+
+**Tickets.**
 - A ticket is paid only for prizes that it matches, and once for each. Leading zeros count as digits, and neighbors wrap around only under that rule.
-- Prizes are paid together only if they combine. A prize is lost only to one that doesn't combine with it and is worth at least as much, so a ticket never gets less than any one prize that it matches.
-- A range's total is the sum of its tickets, to the cent.
-- A ticket or a range is refused exactly when it doesn't exist, runs backward, or wins more cents than a signed 64-bit integer holds.
-- An answer's first sentence is the wording of the same amount that it returns.
-- No input causes an overflow or an index out of range.
+- Prizes are paid together only if they combine. A prize is lost only to one that doesn't combine with it and is worth more, or is worth the same and is written earlier. So a ticket never gets less than any one prize that it matches.
+- The awards are exactly those prizes, the best first, each with its name and amount from the plan. They add up to the amount to pay.
+
+**Ranges.**
+- A range's total is the sum of its tickets, to the cent. Its counts of tickets and winners are exact.
+
+**Answers and refusals.**
+- A ticket or a range is refused exactly when it doesn't exist, runs backward, or wins more cents than a signed 64-bit integer holds. The `Refusal` names something that's really wrong with it.
+- An answer's first sentence is the wording of the same amount that it returns. The rest is worded from the same prizes or counts. The wording itself is only tested.
+- No input causes an overflow or an index out of range. Reading a plan or a draw, checking a ticket and totaling a range always end.
 
 ## What's only tested
-- Reading the text of plans and draws, and finding from its `combine` lines whether two prizes combine.
-- Which of two equal prizes is paid, and a range's counts of tickets and winners.
-- The Spanish words for amounts, reasons and refusals, and the names of awards. Nobody has listened to them through a speech engine.
-- That counting ends quickly, and the C caller.
+- The Spanish for amounts, counts, reasons and refusals, and that the sentences after the first give each prize or count its own words. [tests/model.tests](tests/model.tests) turns whole answers back into numbers, and compares them with a slow model on generated plans of every length. Nobody has listened to them through a speech engine.
+- Which line a `Mistake` names, and its message.
+- That counting ends quickly, and fits in the stack.
+- The C caller, including how it reads a series and splits a range, and threads that share a draw.
 
 Running out of memory or stack aborts the process, unless the call is inside `lottery_TRY`, and so does passing a malformed `Refusal`. Leave `lottery_total_range` a little over 1 MiB of stack.
