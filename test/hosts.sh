@@ -33,6 +33,7 @@ expect 0 'say: Cero euros. Sin premio.\npay: 0 cents' 55555 017
 expect 1 'say: Número no válido. Debe tener cinco cifras.' 4721 17
 expect 1 'say: Número no válido. Solo puede tener cifras.' "$(printf '047\3771')" 17
 expect 1 'say: Serie no válida. Van de la uno a la cincuenta y cinco.' 04721
+expect 1 'say: Serie no válida. Van de la uno a la cincuenta y cinco.' 04721 1-7
 
 expect 0 'say: Seis euros en total. Diez cupones, uno con premio.\ntotal: 600 cents' 55520-55529 1
 expect 0 'say: Doce euros en total. Dos cupones, dos con premio.\ntotal: 1200 cents' 55521 1-2
