@@ -58,6 +58,17 @@ expect 1 'say: Número no válido. Solo puede tener cifras.' 04720-04721-04722 1
 expect 1 'say: Número no válido. Solo puede tener cifras.' x x
 expect 2 'usage: vendor PLAN DRAW NUMBER[-NUMBER] [SERIES[-SERIES]]'
 
+# Only digits make a ticket. No other character means anything in a scan, wherever it falls.
+for code in 9 13 $(seq 32 47) $(seq 58 127); do
+  stray=$(printf "\\$(printf %o "$code")")
+  for number in "04721${stray}04722" "${stray}04721" "047${stray}21" "04721$stray"; do
+    expect 1 'say: Número no válido. Solo puede tener cifras.' "$number" 17
+  done
+  for series in "${stray}17" "1${stray}7" "17$stray"; do
+    expect 1 'say: Serie no válida. Van de la uno a la cincuenta y cinco.' 04721 "$series"
+  done
+done
+
 plan=$work/plan draw=$work/draw
 printf 'digits 3\ndrawn n\nprize p 1 last 4 of n\n' > "$plan"
 : > "$draw"
