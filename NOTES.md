@@ -17,7 +17,8 @@
 - Of two equal prizes that don't combine, the one that's written first in the plan is paid, even if the other would have combined with more.
 - A losing ticket is spoken amount first too: "Cero euros. Sin premio."
 - A number with too few digits is refused, and not padded with zeros.
-- A series that isn't plain digits, such as `x`, `-1` or `+17`, is refused aloud, just as one that doesn't exist is.
+- A series that isn't plain digits, such as `x`, `1-7` or `+17`, is refused aloud, just as one that doesn't exist is.
+- A range is totaled only when I ask for one, with `--range`. Nothing in a ticket's scan can make it a range.
 - A range includes both ends, and covers each of its numbers in each of its series. One that runs backward is refused, even if the plan's neighbors wrap around.
 - A drawn number other than the first is spoken by its place in the `drawn` line, as in "de la segunda extracción". Names from the plan are never spoken.
 - Every drawn number has all of the plan's digits, even if its prizes only look at the last.

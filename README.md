@@ -12,7 +12,7 @@ say: Seis euros. Por las dos últimas cifras.
 pay: 600 cents
 $ out/vendor examples/coupon.plan examples/coupon.draw 4721 17
 say: Número no válido. Debe tener cinco cifras.
-$ out/vendor examples/coupon.plan examples/coupon.draw 55500-55599 1-2
+$ out/vendor --range examples/coupon.plan examples/coupon.draw 55500-55599 1-2
 say: Treinta y nueve euros en total. Doscientos cupones, veinte con premio.
 total: 3900 cents
 ```

@@ -15,12 +15,19 @@ done
 "$work/threads_test"
 "$work/stack_test"
 
-# Usage: expect STATUS OUTPUT ARGUMENT...
+# Usage: expect STATUS OUTPUT [--range] ARGUMENT...
 expect() {
   wanted=$(printf '%s %b' "$1" "$2")
   shift 2
+  if [ "${1-}" = --range ]; then
+    shift
+    set -- --range "$plan" "$draw" "$@"
+  else
+    set -- "$plan" "$draw" "$@"
+  fi
+
   status=0
-  output=$("$work/vendor" "$plan" "$draw" "$@" 2>&1) || status=$?
+  output=$("$work/vendor" "$@" 2>&1) || status=$?
   if [ "$status $output" != "$wanted" ]; then
     printf 'vendor %s\nwanted: %s\ngot: %s\n' "$*" "$wanted" "$status $output" >&2
     exit 1
@@ -35,28 +42,34 @@ expect 1 'say: Número no válido. Solo puede tener cifras.' "$(printf '047\3771
 expect 1 'say: Serie no válida. Van de la uno a la cincuenta y cinco.' 04721
 expect 1 'say: Serie no válida. Van de la uno a la cincuenta y cinco.' 04721 1-7
 
-expect 0 'say: Seis euros en total. Diez cupones, uno con premio.\ntotal: 600 cents' 55520-55529 1
-expect 0 'say: Doce euros en total. Dos cupones, dos con premio.\ntotal: 1200 cents' 55521 1-2
-expect 1 'say: Rango no válido. Debe ir de menor a mayor.' 55529-55520 1
+expect 0 'say: Seis euros en total. Diez cupones, uno con premio.\ntotal: 600 cents' \
+  --range 55520-55529 1
+expect 0 'say: Doce euros en total. Dos cupones, dos con premio.\ntotal: 1200 cents' \
+  --range 55521 1-2
+expect 1 'say: Rango no válido. Debe ir de menor a mayor.' --range 55529-55520 1
 
-# Usage: expect_bad_series REASON NUMBERS
+# Usage: expect_bad_series REASON [--range] NUMBERS
 # Whatever is wrong with the series, the vendor has something to read aloud.
 expect_bad_series() {
+  reason=$1
+  shift
   for series in x -1 56 '' ' 17' '17 ' +17 17x 1.7 0x11 "$(printf '1\377')" - 1- 1-x x-1 1-2-3 \
     4294967313 18446744073709551633; do
-    expect 1 "say: Serie no válida. $1" "$2" "$series"
+    expect 1 "say: Serie no válida. $reason" "$@" "$series"
   done
 }
 
 expect 1 'say: Serie no válida. Van de la uno a la cincuenta y cinco.' 04721 0
 expect_bad_series 'Van de la uno a la cincuenta y cinco.' 04721
-expect_bad_series 'Van de la uno a la cincuenta y cinco.' 04720-04729
+expect_bad_series 'Van de la uno a la cincuenta y cinco.' --range 04720-04729
+expect 1 'say: Número no válido. Debe tener cinco cifras.' '' 17
 for number in '' -4721 04721- 047-21; do
-  expect 1 'say: Número no válido. Debe tener cinco cifras.' "$number" 17
+  expect 1 'say: Número no válido. Debe tener cinco cifras.' --range "$number" 17
 done
-expect 1 'say: Número no válido. Solo puede tener cifras.' 04720-04721-04722 17
+expect 1 'say: Número no válido. Solo puede tener cifras.' --range 04720-04721-04722 17
 expect 1 'say: Número no válido. Solo puede tener cifras.' x x
-expect 2 'usage: vendor PLAN DRAW NUMBER[-NUMBER] [SERIES[-SERIES]]'
+expect 2 'usage: vendor PLAN DRAW NUMBER [SERIES]
+       vendor --range PLAN DRAW NUMBER[-NUMBER] [SERIES[-SERIES]]'
 
 # Only digits make a ticket. No other character means anything in a scan, wherever it falls.
 for code in 9 13 $(seq 32 47) $(seq 58 127); do
@@ -77,7 +90,8 @@ printf 'digits 3\ndrawn n\nprize p 1 last 2 of n\n' > "$plan"
 expect 2 "$draw: there's no 'n' line" 007
 echo 'n 907' > "$draw"
 expect 0 'say: Un euro. Por las dos últimas cifras.\npay: 100 cents' 007
-expect 0 'say: Diez euros en total. Mil cupones, diez con premio.\ntotal: 1000 cents' 000-999
+expect 0 'say: Diez euros en total. Mil cupones, diez con premio.\ntotal: 1000 cents' \
+  --range 000-999
 expect_bad_series 'Este sorteo no tiene series.' 007
 
 # The largest lottery, where a tenth of the tickets win a cent.
@@ -86,4 +100,4 @@ echo 'n 000000000007' > "$draw"
 expect 0 "say: Novecientos noventa y nueve billones novecientos noventa y nueve mil millones de \
 euros en total. Novecientos noventa y nueve mil novecientos noventa y nueve billones de cupones, \
 noventa y nueve mil novecientos noventa y nueve billones novecientos mil millones con premio.
-total: 99999900000000000 cents" 000000000000-999999999999 1-999999
+total: 99999900000000000 cents" --range 000000000000-999999999999 1-999999

@@ -12,7 +12,8 @@
 enum { ANSWERED = 0, REFUSED = 1, BAD_SETUP = 2 };
 
 static _Noreturn void exit_with_usage(void) {
-  fputs("usage: vendor PLAN DRAW NUMBER[-NUMBER] [SERIES[-SERIES]]\n", stderr);
+  fputs("usage: vendor PLAN DRAW NUMBER [SERIES]\n", stderr);
+  fputs("       vendor --range PLAN DRAW NUMBER[-NUMBER] [SERIES[-SERIES]]\n", stderr);
   exit(BAD_SETUP);
 }
 
@@ -125,9 +126,15 @@ static int total_range(const lottery_Draw *draw, char *numbers, char *series) {
 }
 
 int main(int argc, char **argv) {
+  // The vendor asks for a range. If a dash in a scan could, a garbled ticket would be totaled.
+  bool is_range = argc > 1 && strcmp(argv[1], "--range") == 0;
+  if (is_range) {
+    argc--;
+    argv++;
+  }
+
   if (argc != 4 && argc != 5) exit_with_usage();
   char *number = argv[3], *series = argv[4];  // The series is NULL if it's left out.
-  bool is_range = strchr(number, '-') || (series && strchr(series, '-'));
 
   lottery_Draw draw = load_draw(argv[1], argv[2]);
   int status = is_range ? total_range(&draw, number, series) : check_ticket(&draw, number, series);
