@@ -82,6 +82,21 @@ for code in 9 13 $(seq 32 47) $(seq 58 127); do
   done
 done
 
+# Usage: expect_unheard ARGUMENT...
+# An answer that couldn't be delivered isn't reported as given. Here the output is closed.
+expect_unheard() {
+  status=0
+  output=$("$work/vendor" "$@" 2>&1 >&-) || status=$?
+  if [ "$status $output" != '2 standard output: Bad file descriptor' ]; then
+    printf 'vendor %s\nwith no output, got: %s\n' "$*" "$status $output" >&2
+    exit 1
+  fi
+}
+
+expect_unheard "$plan" "$draw" 04721 17
+expect_unheard "$plan" "$draw" 4721 17
+expect_unheard --range "$plan" "$draw" 04720-04729 17
+
 plan=$work/plan draw=$work/draw
 printf 'digits 3\ndrawn n\nprize p 1 last 4 of n\n' > "$plan"
 : > "$draw"
