@@ -19,6 +19,7 @@
 - A number with too few digits is refused, and not padded with zeros.
 - A series that isn't plain digits, such as `x`, `1-7` or `+17`, is refused aloud, just as one that doesn't exist is.
 - A range is totaled only when I ask for one, with `--range`. Nothing in a ticket's scan can make it a range.
+- The C caller exits with 0 for an answer and 1 for a refusal. It exits with 2 if its arguments, plan or draw are bad, or if it can't write its answer.
 - A range includes both ends, and covers each of its numbers in each of its series. One that runs backward is refused, even if the plan's neighbors wrap around.
 - A drawn number other than the first is spoken by its place in the `drawn` line, as in "de la segunda extracción". Names from the plan are never spoken.
 - Every drawn number has all of the plan's digits, even if its prizes only look at the last.

@@ -139,5 +139,6 @@ int main(int argc, char **argv) {
   lottery_Draw draw = load_draw(argv[1], argv[2]);
   int status = is_range ? total_range(&draw, number, series) : check_ticket(&draw, number, series);
   lottery_drop_Draw(&draw);
+  if (fflush(stdout) != 0 || ferror(stdout)) exit_with_errno("standard output");
   return status;
 }
