@@ -81,6 +81,11 @@ test "a file from Windows is read, even with a comment in Latin-1" {
   expect refusal(concat(["cup", [0xf3], "n", rest])) == "1: this line isn't UTF-8"
 }
 
+test "a comment that ends in a lone carriage return doesn't swallow the next prize" {
+  expect refusal(three_prizes + "# The top prize\rprize top 35000 full of main\n")
+    == "7: this line has a line break that isn't LF or CR LF"
+}
+
 test "a bad header is refused" {
   expect refusal("") == "0: there's no 'digits' line"
   expect refusal("digits 5") == "0: there's no 'drawn' line"
