@@ -23,5 +23,6 @@
 - A range includes both ends, and covers each of its numbers in each of its series. One that runs backward is refused, even if the plan's neighbors wrap around.
 - A drawn number other than the first is spoken by its place in the `drawn` line, as in "de la segunda extracción". Names from the plan are never spoken.
 - Every drawn number has all of the plan's digits, even if its prizes only look at the last.
+- Lines in a plan or a draw end in LF or CR LF. Any other line break inside a line, such as a lone CR, is refused, even in a comment, where it could hide a prize.
 - A prize is worth at least a cent, and can't be named `all` or `with`.
 - The limits on digits and series are there so that a count of tickets fits in 64 bits.

@@ -10,17 +10,22 @@ pub data Mistake {
 pub data Line { number: Size, keyword: Text, arguments: List<Text> }
 
 const byte_order_mark: [u8; 3] = [0xef, 0xbb, 0xbf]
+const other_line_breaks: [Str; 6] = ["\r", "\u{b}", "\u{c}", "\u{85}", "\u{2028}", "\u{2029}"]
+
+spec fn lines_of(text: [u8]) -> [[u8]] {
+  (text.strip_prefix([0xef, 0xbb, 0xbf]) else text).parts('\n')
+}
 
 // Each line of a text, without its comment.
-pub spec fn statements(text: [u8]) -> [[u8]] {
-  (text.strip_prefix([0xef, 0xbb, 0xbf]) else text).parts('\n').map(line => line.cut('#').0)
-}
+pub spec fn statements(text: [u8]) -> [[u8]] { lines_of(text).map(line => line.cut('#').0) }
 
 pub spec fn Line.words(self) -> [[u8]] { [@keyword.bytes] + @arguments.map(word => word.bytes) }
 
 // Leaves out blank lines, and comments, which begin with # and may be in any encoding.
 pub fn read_lines(text: [u8]) -> List<Line> fails Mistake {
-  claim succeeds == every statement in statements(text) { statement.utf8() is not none }
+  claim succeeds == every line in lines_of(text) {
+    line.cut('#').0.utf8() is not none and not has_other_line_break(line)
+  }
 
   // No line is lost, added or moved, and each has just the words that were written on it.
   claim if succeeds {
@@ -33,6 +38,10 @@ pub fn read_lines(text: [u8]) -> List<Line> fails Mistake {
     invariant lines.map(line => line.words())
       == statements(text)[..index].map(done => done.word_list()).filter(words => words.size > 0)
 
+    if has_other_line_break(bytes) {
+      fail Mistake { line: index + 1, message: "this line has a line break that isn't LF or CR LF" }
+    }
+
     (code, _) = bytes.cut('#')
     statement = code.utf8() else fail Mistake { line: index + 1, message: "this line isn't UTF-8" }
     words = statement.words().map(word => copy word)
@@ -44,6 +53,16 @@ pub fn read_lines(text: [u8]) -> List<Line> fails Mistake {
   }
 
   lines
+}
+
+// Some editors begin a new line at these, and some don't. So there's no telling whether what
+// follows one in a comment was meant to count.
+fn has_other_line_break(line: [u8]) -> Bool {
+  claim if result {
+    any byte in line.trim() { byte is not '\t' | ' '..='~' }
+  }
+
+  other_line_breaks.any(mark => line.trim().contains(mark))
 }
 
 pub fn Line.mistake(self, take message: Text) -> Mistake { Mistake { line: @number, message } }
