@@ -17,17 +17,29 @@ pub data Offer {
   series: Series?,
 }
 
-// Each prize on one side combines with each prize on the other.
-pub data Combination { left: Set<PrizeId>, right: Set<PrizeId> }
+// How one prize combines with the others. This doesn't list them, since those lists together could
+// be the square of the plan's size.
+pub data Combination {
+  with_all: Bool,
+  // The positions of the `combine` lines that name the prize on each side. A group is both sides.
+  left_in: Set<Size>,
+  right_in: Set<Size>,
+}
 
 pub fn Offer.matches(self, number: Int, series: Int) -> Bool {
   @numbers.has(number) and (@series is none or @series is some(drawn) and drawn == series)
 }
 
+// The combinations are in the order of their prizes.
 pub fn can_combine(combinations: [Combination], a: PrizeId, b: PrizeId) -> Bool {
-  a != b and combinations.any(sides => {
-    sides.left.has(a) and sides.right.has(b) or sides.left.has(b) and sides.right.has(a)
-  })
+  a != b
+    and combinations.get(a) is some(one)
+    and combinations.get(b) is some(other)
+    and (one.is_put_with(other) or other.is_put_with(one))
+}
+
+fn Combination.is_put_with(self, other: Combination) -> Bool {
+  @with_all or @left_in.has_any(other.right_in)
 }
 
 pub spec fn is_most_valuable_first(offers: [Offer]) -> Bool {

@@ -7,8 +7,13 @@ fn offers_of(amounts: [Cents]) -> List<Offer> {
   })
 }
 
-fn combine(left: [PrizeId], right: [PrizeId]) -> Combination {
-  Combination { left: Set.of(left), right: Set.of(right) }
+// Combines three prizes as one line with these sides would.
+fn combine(left: [PrizeId], right: [PrizeId]) -> List<Combination> {
+  var combinations =
+    List.filled(3, Combination { with_all: false, left_in: Set(), right_in: Set() })
+  for prize in left { combinations[prize].left_in.add(0) }
+  for prize in right { combinations[prize].right_in.add(0) }
+  combinations
 }
 
 fn paid_prizes(amounts: [Cents], combinations: [Combination]) -> List<PrizeId> {
@@ -21,20 +26,20 @@ test "of prizes that don't combine, only the most valuable is paid" {
 }
 
 test "a combination holds in both directions" {
-  expect paid_prizes([900, 500], [combine([0], [1])]) == [0, 1]
-  expect paid_prizes([900, 500], [combine([1], [0])]) == [0, 1]
+  expect paid_prizes([900, 500], combine([0], [1])) == [0, 1]
+  expect paid_prizes([900, 500], combine([1], [0])) == [0, 1]
 }
 
 test "two prizes that each combine with a third needn't combine with each other" {
-  expect paid_prizes([900, 500, 100], [combine([0], [1, 2])]) == [0, 1]
+  expect paid_prizes([900, 500, 100], combine([0], [1, 2])) == [0, 1]
 }
 
 test "a prize that's lost doesn't displace another" {
-  expect paid_prizes([900, 500, 100], [combine([0], [2])]) == [0, 2]
+  expect paid_prizes([900, 500, 100], combine([0], [2])) == [0, 2]
 }
 
 test "the most valuable prize is paid even if two others add up to more" {
-  expect paid_prizes([1000, 600, 600], [combine([1], [2])]) == [0]
+  expect paid_prizes([1000, 600, 600], combine([1], [2])) == [0]
 }
 
 test "a series bonus needs both the number and the series" {

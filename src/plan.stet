@@ -2,7 +2,7 @@
 
 import ./grammar
 import ./lines { Line, Mistake, missing_line, only_line, read_lines }
-import ./payout { Cents, Combination, PrizeId }
+import ./payout { Cents, Combination }
 import ./rules { Rule }
 import ./tickets { Format, max_digits, max_series, no_series }
 
@@ -22,8 +22,10 @@ pub type Plan {
   pub readonly extractions: List<Text>,
   // The most valuable is first, and equal ones are in the order they were written.
   pub readonly prizes: List<Prize>,
+  // There's one for each prize.
   pub readonly combinations: List<Combination>,
 }
+  claim @combinations.size == @prizes.size
   claim every prize in @prizes { prize.fits(@format, @extractions.size) }
   claim every j in 0..@prizes.size {
     every i in 0..j { @prizes[i].cents >= @prizes[j].cents }
@@ -211,59 +213,73 @@ fn read_rule(line: Line, words: [Text], format: Format) -> Rule {
   }
 }
 
+// The names on a `combine` line. Each prize on one side combines with each prize on the other.
+data Sides { left: List<Text>, right: List<Text> }
+
 fn read_combinations(all_lines: [Line], prizes: [Prize]) -> List<Combination> {
-  proved require grammar.have_own_names(prizes)
   claim succeeds == grammar.are_combine_lines_valid(all_lines, prizes)
+  claim if succeeds { result.size == prizes.size }
   claim if succeeds { grammar.gives_combinations(all_lines, result, prizes) }
 
-  all_lines.filter(line => line.keyword == "combine").map(line => read_combination(line, prizes))
+  written =
+    all_lines.filter(line => line.keyword == "combine").map(line => read_sides(line, prizes))
+  prizes.map(prize => combination_of(prize.name, written))
 }
 
-fn read_combination(line: Line, prizes: [Prize]) -> Combination {
-  proved require grammar.have_own_names(prizes)
+fn read_sides(line: Line, prizes: [Prize]) -> Sides {
   claim succeeds == grammar.spells_combination(line.arguments, prizes)
-  claim if succeeds {
-    every a, one in prizes {
-      every b, other in prizes {
-        (result.left.has(a) and result.right.has(b))
-          == grammar.puts_with(line.arguments, one, other)
-      }
+  claim every one: Prize, other: Prize {
+    if succeeds {
+      (grammar.mentions(result.left, one) and grammar.mentions(result.right, other))
+        == grammar.puts_with(line.arguments, one, other)
     }
   }
 
   names = line.arguments
   if names.find("with") is some(at) and 0 < at < names.size - 1 {
-    return Combination {
-      left: find_prizes(line, names[..at], prizes),
-      right: find_prizes(line, names[at + 1..], prizes),
-    }
+    check_names(line, names[..at], prizes)
+    check_names(line, names[at + 1..], prizes)
+    return Sides { left: names[..at], right: names[at + 1..] }
   }
 
   if names.has("with") or names.size < 2 and names is not ["all"] {
     fail line.mistake("expected 'combine PRIZE PRIZE...' or 'combine PRIZE... with PRIZE...'")
   }
 
-  group = find_prizes(line, names, prizes)
-  Combination { left: group, right: group }
+  check_names(line, names, prizes)
+  Sides { left: names, right: names }
 }
 
-fn find_prizes(line: Line, names: [Text], prizes: [Prize]) -> Set<PrizeId> {
-  proved require grammar.have_own_names(prizes)
+fn check_names(line: Line, names: [Text], prizes: [Prize]) {
   claim succeeds == grammar.are_known(names, prizes)
-  claim if succeeds {
-    every id, prize in prizes { result.has(id) == grammar.mentions(names, prize) }
-  }
 
-  var found = Set<PrizeId>()
   for name in names {
-    if name == "all" {
-      for id in 0..prizes.size { found.add(id) }
-    } else {
-      id = prizes.find_where(prize => prize.name == name)
-        else fail line.mistake("there's no prize named '{name}'")
-      found.add(id)
+    if name != "all" and not prizes.any(prize => prize.name == name) {
+      fail line.mistake("there's no prize named '{name}'")
     }
   }
+}
 
-  found
+fn combination_of(name: Text, written: [Sides]) -> Combination {
+  claim result.with_all == any sides in written { sides.combine_with_all(name) }
+  claim every at: Size {
+    result.left_in.has(at) == (at < written.size and written[at].left.has(name))
+  }
+
+  claim every at: Size {
+    result.right_in.has(at) == (at < written.size and written[at].right.has(name))
+  }
+
+  var left_in = Set<Size>(), right_in = Set<Size>()
+  for at, sides in written {
+    if sides.left.has(name) { left_in.add(at) }
+    if sides.right.has(name) { right_in.add(at) }
+  }
+
+  Combination { with_all: written.any(sides => sides.combine_with_all(name)), left_in, right_in }
+}
+
+fn Sides.combine_with_all(self, name: Text) -> Bool {
+  @left.has("all") and (@right.has(name) or @right.has("all"))
+    or @right.has("all") and @left.has(name)
 }
