@@ -1,5 +1,5 @@
 // Totals the largest lottery, under a plan that splits it thousands of times, on a thread that has
-// only the stack that README.md asks for.
+// only the stack that the header asks for.
 #include "lottery.h"
 
 #include <assert.h>
@@ -8,7 +8,7 @@
 #include <stdlib.h>
 #include <string.h>
 
-enum { PRIZES = 3000, STACK_BYTES = (1024 + 64) * 1024 };
+enum { PRIZES = 3000 };
 
 static lottery_Bytes bytes(const char *text) {
   return (lottery_Bytes){(const uint8_t *)text, strlen(text)};
@@ -60,7 +60,7 @@ int main(void) {
   pthread_attr_t attributes;
   pthread_t thread;
   int error = pthread_attr_init(&attributes) ||
-              pthread_attr_setstacksize(&attributes, STACK_BYTES) ||
+              pthread_attr_setstacksize(&attributes, lottery_stet_stack) ||
               pthread_create(&thread, &attributes, total_everything, &draw) ||
               pthread_join(thread, NULL) || pthread_attr_destroy(&attributes);
   assert(!error);
