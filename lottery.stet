@@ -3,7 +3,7 @@
 // Text comes in as bytes, and numbers as plain integers, so that a garbled scan is an ordinary
 // failure. A stricter type would stop the caller's process.
 
-must only panic explicitly
+must not panic
 
 import ./src/blocks { Block, sum_over }
 import ./src/counting
