@@ -89,6 +89,7 @@ pub fn Block.split(self, offers: [Offer]) -> List<Block> {
     every offer in offers { @is_alike_for(offer) }
   }
 
+  claim result.size <= 10
   claim every part in result { part.room_to_split() < @room_to_split() }
 
   if @has_longer_ending(offers) { return @split_by_next_digit() }

@@ -10,6 +10,9 @@ import ./tickets { Number, Series, Ticket }
 
 pub data Tally { cents: Cents, winners: Int } where 0 <= winners <= cents
 
+// A block that's still to be counted, with the offers that its tickets may match.
+data Piece { block: Block, offers: List<Offer> }
+
 // What a tally adds up for each ticket: its cents, or one if it wins any.
 pub spec type Measure = cents | winners
 
@@ -31,6 +34,10 @@ spec fn Measure.of_block(self, offers: [Offer], combinations: [Combination], blo
   block.sum((number, series) => @of_ticket(offers, combinations, number, series))
 }
 
+spec fn Measure.of_pieces(self, combinations: [Combination], pieces: [Piece]) -> Int {
+  pieces.sum(piece => @of_block(piece.offers, combinations, piece.block))
+}
+
 pub spec fn is_exact(
   tally: Tally?,
   offers: [Offer],
@@ -44,33 +51,54 @@ pub spec fn is_exact(
 
 // Returns none if the total doesn't fit in an Int.
 pub fn tally(offers: [Offer], combinations: [Combination], block: Block) -> Tally? {
-  decreases block.room_to_split()
   claim terminates
   claim is_exact(result, offers, combinations, block)
 
-  candidates = offers.filter(offer => block.may_match(offer))
-  proof candidates_are_enough(:cents, offers, candidates, combinations, block)
-  proof candidates_are_enough(:winners, offers, candidates, combinations, block)
-  parts = block.split(candidates)
-  if parts.is_empty() { return tally_alike(candidates, combinations, block) }
-
-  proof parts_add_up(:cents, candidates, combinations, block, parts)
-  proof parts_add_up(:winners, candidates, combinations, block, parts)
   var sum = Tally { cents: 0, winners: 0 }
-  for at, part in parts {
-    invariant sum.cents
-      == parts[..at].sum(done => Measure.cents.of_block(candidates, combinations, done))
-    invariant sum.winners
-      == parts[..at].sum(done => Measure.winners.of_block(candidates, combinations, done))
+  var pending = pieces_of([block], offers)
+  proof pieces_keep_measure(:cents, offers, combinations, [block], pending)
+  proof pieces_keep_measure(:winners, offers, combinations, [block], pending)
+  while pending.pop() is some(piece) {
+    decreases most_steps_for(pending)
+    invariant sum.cents + Measure.cents.of_pieces(combinations, pending)
+      == Measure.cents.of_block(offers, combinations, block)
+    invariant sum.winners + Measure.winners.of_pieces(combinations, pending)
+      == Measure.winners.of_block(offers, combinations, block)
 
-    more = try tally(candidates, combinations, part)
-    sum = Tally {
-      cents: try sum.cents.checked_add(more.cents),
-      winners: sum.winners + more.winners,
+    parts = piece.block.split(piece.offers)
+    if parts.is_empty() {
+      // What's left can't bring a total that's too large back down.
+      proof pieces_are_not_negative(:cents, combinations, pending)
+      more = try tally_alike(piece.offers, combinations, piece.block)
+      sum = Tally {
+        cents: try sum.cents.checked_add(more.cents),
+        winners: sum.winners + more.winners,
+      }
+    } else {
+      smaller = pieces_of(parts, piece.offers)
+      proof parts_add_up(:cents, piece.offers, combinations, piece.block, parts)
+      proof parts_add_up(:winners, piece.offers, combinations, piece.block, parts)
+      proof pieces_keep_measure(:cents, piece.offers, combinations, parts, smaller)
+      proof pieces_keep_measure(:winners, piece.offers, combinations, parts, smaller)
+      proof splitting_saves_a_step(piece.block.room_to_split(), smaller)
+      pending.append(smaller)
     }
   }
 
   sum
+}
+
+spec fn are_pieces_of(pieces: [Piece], parts: [Block], offers: [Offer]) -> Bool {
+  pieces.size == parts.size and every at, piece in pieces {
+    piece.block == parts[at]
+      and piece.offers == offers.filter(offer => piece.block.may_match(offer))
+  }
+}
+
+fn pieces_of(parts: [Block], offers: [Offer]) -> List<Piece> {
+  claim are_pieces_of(result, parts, offers)
+
+  parts.map(block => Piece { block, offers: offers.filter(offer => block.may_match(offer)) })
 }
 
 fn tally_alike(offers: [Offer], combinations: [Combination], block: Block) -> Tally? {

@@ -1,4 +1,4 @@
-// Why each step of counting keeps the total, and the count of winners.
+// Why each step of counting keeps the total, and the count of winners, and why the steps run out.
 
 part of counting
 
@@ -45,17 +45,76 @@ proof fn parts_add_up(
   require block.split(offers) returns _, block.split(offers) == parts, not parts.is_empty()
   claim parts.sum(part => measure.of_block(offers, combinations, part))
     == measure.of_block(offers, combinations, block)
-  claim every part in parts { measure.of_block(offers, combinations, part) >= 0 }
 
   blocks.split_keeps_sum(block, offers, (n, s) => measure.of_ticket(offers, combinations, n, s))
-  prove every part in parts { measure.of_block(offers, combinations, part) >= 0 } by {
-    blocks.sum_of_alike(part, (_, _) => 0, 0)
+}
+
+proof fn pieces_keep_measure(
+  measure: Measure,
+  offers: [Offer],
+  combinations: [Combination],
+  parts: [Block],
+  pieces: [Piece],
+) {
+  require are_pieces_of(pieces, parts, offers)
+  decreases pieces.size
+  claim measure.of_pieces(combinations, pieces)
+    == parts.sum(part => measure.of_block(offers, combinations, part))
+
+  if pieces.size > 0 {
+    last = pieces.size - 1
+    pieces_keep_measure(measure, offers, combinations, parts[..last], pieces[..last])
+    candidates_are_enough(measure, offers, pieces[last].offers, combinations, pieces[last].block)
+  }
+}
+
+proof fn pieces_are_not_negative(measure: Measure, combinations: [Combination], pieces: [Piece]) {
+  claim measure.of_pieces(combinations, pieces) >= 0
+
+  prove every piece in pieces {
+    measure.of_block(piece.offers, combinations, piece.block) >= 0
+  } by {
+    blocks.sum_of_alike(piece.block, (_, _) => 0, 0)
     blocks.sum_is_limited(
-      part,
+      piece.block,
       (_, _) => 0,
-      (n, s) => measure.of_ticket(offers, combinations, n, s),
+      (n, s) => measure.of_ticket(piece.offers, combinations, n, s),
     )
   }
+}
+
+// A block takes one step, and then each of up to ten parts has less room to split.
+spec fn most_steps(room: Int) -> Int {
+  claim result >= 1
+
+  if room < 0 { 1 } else { 1 + 10 * most_steps(room - 1) }
+}
+
+spec fn most_steps_for(pieces: [Piece]) -> Int {
+  pieces.sum(piece => most_steps(piece.block.room_to_split()))
+}
+
+proof fn less_room_takes_fewer_steps(less: Int, room: Int) {
+  require less <= room
+  decreases room - less
+  claim most_steps(less) <= most_steps(room)
+
+  if less < room { less_room_takes_fewer_steps(less, room - 1) }
+}
+
+proof fn splitting_saves_a_step(room: Int, smaller: [Piece]) {
+  require room >= 0,
+    smaller.size <= 10,
+    every piece in smaller { piece.block.room_to_split() < room }
+  claim most_steps_for(smaller) < most_steps(room)
+
+  prove every piece in smaller {
+    most_steps(piece.block.room_to_split()) <= most_steps(room - 1)
+  } by {
+    less_room_takes_fewer_steps(piece.block.room_to_split(), room - 1)
+  }
+
+  prove most_steps_for(smaller) <= smaller.size * most_steps(room - 1)
 }
 
 proof fn alike_tickets_multiply(
