@@ -5,7 +5,10 @@ import ./lines { Line, is_digits }
 import ./payout { Combination, can_combine }
 import ./plan { Plan, Prize }
 import ./rules { Rule }
-import ./tickets { Format }
+import ./tickets { Format, max_digits, max_series }
+
+// "Every plan is accepted" ranges over the Format type, which takes its limits from these.
+claim max_digits == 12 and max_series == 999_999
 
 // The lines say all that's in the plan, and nothing else.
 pub spec fn gives_plan(all_lines: [Line], plan: Plan) -> Bool {
