@@ -1,0 +1,54 @@
+// Puts one bad line into generated plans and draws, among their comments and blank lines.
+
+import /lottery { compile_plan, read_draw }
+import /src/lines { Mistake }
+import ./games { Game }
+
+// Returns the new text, and the number of the line that was added.
+fn with_line(text: Str, bad: Str, place: u8) -> (Text, Int) {
+  var parts = text.split('\n').map(part => copy part)
+  at = Int(place) % (parts.size + 1)
+  parts.insert(at, bad)
+  (parts.join("\n"), at + 1)
+}
+
+test "a plan's mistake names the line that's wrong" (game: Game, place: u8) {
+  for bad in [
+    "premio q 1 full of n1",
+    "prize q 35.000 full of n1",
+    "prize q 1 last {game.digits + 1} of n1",
+    "prize q 1 full of n0",
+    "prize with 1 full of n1",
+    "combine a with q",
+    "combine a with z with all",
+    "# A comment.\rcombine all",
+  ] {
+    (text, number) = with_line(game.plan_text(), bad, place)
+    _ = compile_plan(text) catch mistake {
+      expect mistake.line == number
+      continue
+    }
+
+    panic("a bad plan was accepted")
+  }
+}
+
+test "a draw's mistake names the line that's wrong" (game: Game, place: u8) {
+  plan = compile_plan(game.plan_text().replace("drawn", "drawn extra"))
+  zeros = "0".repeat(game.digits)
+  for bad in [
+    "n0 {zeros}",
+    "extra",
+    "extra {zeros}0",
+    "extra {zeros} series {game.last_series + 1}",
+    "# A comment.\rextra {zeros}",
+  ] {
+    (text, number) = with_line(game.draw_text(), bad, place)
+    _ = read_draw(plan, text) catch mistake {
+      expect mistake.line == number
+      continue
+    }
+
+    panic("a bad draw was accepted")
+  }
+}
