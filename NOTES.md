@@ -3,6 +3,9 @@
 ## Open questions
 - **Should two small prizes beat one larger prize?** Say a ticket matches a prize of 10 euros that combines with nothing, and two of 6 euros that combine with each other. The spec says "the most valuable one", so it gets 10 euros and not 12, which is less than a ticket that matches only the two small prizes. A plan avoids this if each prize is worth at least all that it displaces.
 - **Which of two equal prizes should be paid?** The spec doesn't say, and it can change the amount. Say a ticket matches two prizes of 6 euros that don't combine, and only one of them combines with a third, of 1 euro. The one that's written first in the plan is paid, so the ticket gets 6 or 7 euros by the order of the lines. A plan favors the customer by writing first the one that combines with more.
+- **Should a likely slip in a `combine` line be refused?** `combine second all`, with its `with` forgotten, combines every prize with every other, so the example pays 282.50 euros for 14721 and not 250. `combine bonus with bonus` does nothing. Both are accepted. The alternative is to refuse `all` beside a name, and a line that combines nothing.
+- **Should a plan and a draw end with a line that says so?** A file that's cut short is accepted if what's left is well formed. A plan then loses its last prizes, and their tickets hear "Sin premio", and a draw's `series 17` can become `series 1`. For now the C program has to check that a file is whole, and that the draw is for the ticket's day. An `end` line would catch the first, but every existing file would need one.
+- **How large can a real plan be?** A range can't be interrupted, and with many leading and final digit prizes it's slow: 2 s for 800 prizes on 50 numbers of five digits, and README.md has larger cases. No plan is refused for its size.
 - **Which language is spoken?** The spec doesn't say. What a vendor hears is in Spanish, and in euros. Plans and draws, and the mistakes found in them, are in English.
 
 ## Rules that must always hold

@@ -28,6 +28,8 @@ Include out/lottery.h. [hosts/c/vendor.c](hosts/c/vendor.c) shows every call.
 | `lottery_total_range(&draw, &range)` | a `Total`: cents, tickets, winners and speech | a `Refusal` |
 | `lottery_refusal_speech(&refusal)` | `Text` to read aloud | |
 
+Let the vendor choose between a ticket and a range, and never infer it from a scan, since a range's total begins just as some tickets' answers do.
+
 Pass a number as it's printed, with its leading zeros. If the plan has no series, pass `lottery_no_series`. If a scan's series isn't a number, pass -1, which is always refused with a reason to read aloud. Text comes back as UTF-8 with a size, and no zero byte after it. Free each result and each `Mistake` with its `lottery_drop_…` function. Threads may share a draw.
 
 ## Plans and draws
@@ -40,7 +42,7 @@ Pass a number as it's printed, with its leading zeros. If the plan has no series
 | `drawn main extra` | Names each number that's drawn. |
 | `prize NAME EUROS RULE of DRAWN` | A prize. Write euros as `35000`, `1.50` or `1,50`, with no thousands separator. |
 | `prize … with series` | A series bonus, for which the series has to match too. |
-| `combine a b c` | These prizes all combine with each other. |
+| `combine a b c` | These prizes all combine with each other. If `all` is among them, every prize combines with every other. |
 | `combine a b with c d` | Each prize on the left combines with each on the right. `all` stands for every prize. |
 
 A rule is `full`, `first N`, `last N`, `neighbors` or `wrapping neighbors`. Neighbors are the number before and the one after, and only with `wrapping` is 99999 beside 00000.
@@ -57,7 +59,7 @@ These hold for every input, and are claimed on the calls in [lottery.stet](lotte
 **Plans and draws.** [src/grammar.stet](src/grammar.stet) says what each line of a plan means.
 - A plan has just the digits, series, drawn numbers and prizes that its text gives, to the cent. Two prizes combine exactly when a `combine` line says so, whether by sides, as a group or through `all`.
 - A draw has just the numbers and series that its text gives.
-- A plan or a draw is accepted exactly when it's well formed and within the limits above. An amount has to fit in 64 bits.
+- A plan or a draw is accepted exactly when it's well formed and within the limits above. An amount has to fit in 64 bits. A line with a stray line break inside it isn't well formed, and finding those is only tested.
 
 **Tickets.**
 - A ticket is paid only for prizes that it matches, and once for each. Leading zeros count as digits, and neighbors wrap around only under that rule.
@@ -70,12 +72,13 @@ These hold for every input, and are claimed on the calls in [lottery.stet](lotte
 **Answers and refusals.**
 - A ticket or a range is refused exactly when it doesn't exist, runs backward, or wins more cents than a signed 64-bit integer holds. The `Refusal` names something that's really wrong with it.
 - An answer's first sentence is the wording of the same amount that it returns. The rest is worded from the same prizes or counts. The wording itself is only tested.
-- No input causes an overflow or an index out of range. Reading a plan or a draw, checking a ticket and totaling a range always end.
+- No plan, draw, ticket or range causes a panic, such as an overflow or an index out of range, or needs more stack than the header asks for. Reading a plan or a draw, checking a ticket and totaling a range always end.
 
 ## What's only tested
 - The Spanish for amounts, counts, reasons and refusals, and that the sentences after the first give each prize or count its own words. [tests/model.tests](tests/model.tests) turns whole answers back into numbers, and compares them with a slow model on generated plans of every length. Nobody has listened to them through a speech engine.
 - Which line a `Mistake` names, and its message.
-- That counting ends quickly, and fits in the stack.
-- The C caller, including how it reads a series and splits a range, and threads that share a draw.
+- That a line break other than LF or CR LF can't hide a line.
+- That counting ends quickly, and that a plan with thousands of `combine` lines takes little time and memory.
+- The C caller, including how it reads a scan and splits a range, and threads that share a draw.
 
-Running out of memory or stack aborts the process, unless the call is inside `lottery_TRY`, and so does passing a malformed `Refusal`. Leave `lottery_total_range` a little over 1 MiB of stack.
+Running out of memory aborts the process, unless the call is inside `lottery_TRY`, and so does passing a malformed `Refusal`. Leave each call `lottery_stet_stack` bytes of stack.
