@@ -56,8 +56,6 @@ pub fn tally(offers: [Offer], combinations: [Combination], block: Block) -> Tall
 
   var sum = Tally { cents: 0, winners: 0 }
   var pending = pieces_of([block], offers)
-  proof pieces_keep_measure(:cents, offers, combinations, [block], pending)
-  proof pieces_keep_measure(:winners, offers, combinations, [block], pending)
   while pending.pop() is some(piece) {
     decreases most_steps_for(pending)
     invariant sum.cents + Measure.cents.of_pieces(combinations, pending)
