@@ -82,6 +82,24 @@ export fn read_draw(plan: Plan, text: [u8]) -> Draw fails Mistake {
   Draw.read(plan, text)
 }
 
+// Wherever a plan is cut short, what's left is refused or is the same plan.
+pub proof fn cutting_never_changes_a_plan(text: [u8], size: Size) {
+  require size <= text.size
+
+  claim if compile_plan(text) returns whole and compile_plan(text[..size]) returns left {
+    identical(left, whole)
+  }
+}
+
+// Wherever a draw is cut short, what's left is refused or is the same draw.
+pub proof fn cutting_never_changes_a_draw(plan: Plan, text: [u8], size: Size) {
+  require size <= text.size
+
+  claim if read_draw(plan, text) returns whole and read_draw(plan, text[..size]) returns left {
+    identical(left, whole)
+  }
+}
+
 // Works out what a ticket won. Pass its number as it's printed, with any leading zeros.
 export fn check_ticket(draw: Draw, number: [u8], series: Int) -> Winnings fails Refusal {
   spec format = draw.plan.format
