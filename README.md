@@ -33,23 +33,26 @@ Let the vendor choose between a ticket and a range, and never infer it from a sc
 Pass a number as it's printed, with its leading zeros. If the plan has no series, pass `lottery_no_series`. If a scan's series isn't a number, pass -1, which is always refused with a reason to read aloud. Text comes back as UTF-8 with a size, and no zero byte after it. Free each result and each `Mistake` with its `lottery_drop_…` function. Threads may share a draw.
 
 ## Plans and draws
-[examples/coupon.plan](examples/coupon.plan) is a whole plan. Lines may come in any order, and `#` begins a comment.
+[examples/coupon.plan](examples/coupon.plan) is a whole plan. The lines before `end` may come in any order, and `#` begins a comment.
+
+**Every plan and every draw closes with the line `end`,** so that a file that's cut short is refused. An older file that lacks the line is refused too, until you add it.
 
 | Line | Meaning |
 |-|-|
 | `digits 5` | Every number has this many digits, up to 12. |
 | `series 55` | Series run from 1 to this, up to 999999. Leave it out if there are none. |
-| `drawn main extra` | Names each number that's drawn. |
+| `drawn main extra` | Names each number that's drawn. None can be named `end`. |
 | `prize NAME EUROS RULE of DRAWN` | A prize. Write euros as `35000`, `1.50` or `1,50`, with no thousands separator. |
 | `prize … with series` | A series bonus, for which the series has to match too. |
 | `combine a b c` | These prizes all combine with each other. If `all` is among them, every prize combines with every other. |
 | `combine a b with c d` | Each prize on the left combines with each on the right. `all` stands for every prize. |
+| `end` | The file is whole. Only blank lines and comments may follow. |
 
 A rule is `full`, `first N`, `last N`, `neighbors` or `wrapping neighbors`. Neighbors are the number before and the one after, and only with `wrapping` is 99999 beside 00000.
 
 **No prizes combine unless the plan says so,** not even a series bonus. A ticket gets the most valuable prize that it matches, and then, going down in value, each that combines with all those it already has.
 
-A draw has a line for each drawn number, as in [examples/coupon.draw](examples/coupon.draw). It gives the series too if a prize needs it, as in `main 04721 series 17`.
+A draw has a line for each drawn number, as in [examples/coupon.draw](examples/coupon.draw). It gives the series too if a prize needs it, as in `main 04721 series 17`, and closes with `end`.
 
 The time to total a range depends on the plan, and not on the range's size. All 5.5 million tickets of the example take under 2 ms, and 20 million tickets with 1,900 prizes take 35 ms. Many leading and final digit prizes on many drawn numbers are the slow case: with 12 digits, 480 prizes on 10 numbers take a second, and 4,400 on 100 numbers take over a minute.
 

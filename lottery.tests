@@ -1,7 +1,12 @@
 const coupon_plan: [u8] = embed "examples/coupon.plan"
 const coupon_results: [u8] = embed "examples/coupon.draw"
 
-fn draw_of(plan_text: [u8], results: [u8]) -> Draw { read_draw(compile_plan(plan_text), results) }
+fn coupon_draw() -> Draw { read_draw(compile_plan(coupon_plan), coupon_results) }
+
+// Closes both texts with `end`.
+fn draw_of(plan_text: Str, results: Str) -> Draw {
+  read_draw(compile_plan("{plan_text}\nend"), "{results}\nend")
+}
 
 fn won(draw: Draw, number: Str, series: Int) -> (Int, List<Text>) {
   winnings = check_ticket(draw, number, series)
@@ -9,7 +14,7 @@ fn won(draw: Draw, number: Str, series: Int) -> (Int, List<Text>) {
 }
 
 test "a coupon wins what its plan says" {
-  draw = draw_of(coupon_plan, coupon_results)
+  draw = coupon_draw()
   expect won(draw, "04721", 17) == (53_500_000, ["bonus", "top"])
   expect won(draw, "04721", 18) == (3_500_000, ["top"])
   expect won(draw, each("04720", "04722"), 17) == (50_000, ["near"])
@@ -43,14 +48,14 @@ test "which of two equal prizes is written first can change the amount" {
 }
 
 test "a bad scan isn't taken for a losing ticket" {
-  draw = draw_of(coupon_plan, coupon_results)
+  draw = coupon_draw()
   expect check_ticket(draw, "4721", 17) fails :wrong_length(5)
   expect check_ticket(draw, "O4721", 17) fails :not_digits
   expect check_ticket(draw, "04721", each(no_series, 56)) fails :no_such_series(55)
 }
 
 test "whatever is scanned, a refusal can't be heard as an amount" (number: List<u8>, series: Int) {
-  draw = draw_of(coupon_plan, coupon_results)
+  draw = coupon_draw()
   for scanned in [number, copy "04721".bytes] {
     _ = check_ticket(draw, scanned, series) catch why {
       spoken = refusal_speech(why)
@@ -75,7 +80,7 @@ test "winnings that don't fit in 64 bits are refused" {
 }
 
 test "the amount is spoken first, even when it's nothing" {
-  draw = draw_of(coupon_plan, coupon_results)
+  draw = coupon_draw()
   expect check_ticket(draw, "55555", 1).speech == "Cero euros. Sin premio."
   expect check_ticket(draw, "55521", 1).speech == "Seis euros. Por las dos últimas cifras."
   expect check_ticket(draw, "04521", 1).speech
@@ -94,7 +99,7 @@ fn total(
 }
 
 test "a range is totaled, with both of its ends" {
-  draw = draw_of(coupon_plan, coupon_results)
+  draw = coupon_draw()
 
   // Each series has the top prize, two neighbors and seven of `first2`, and one has the bonus.
   both = total(draw, "04720", "04729", 17, 18)
@@ -105,7 +110,7 @@ test "a range is totaled, with both of its ends" {
 }
 
 test "a bad range is refused" {
-  draw = draw_of(coupon_plan, coupon_results)
+  draw = coupon_draw()
   expect total(draw, "99999", "00000", 1, 1) fails :backward_range
   expect total(draw, "00000", "99999", 2, 1) fails :backward_range
   expect total(draw, "0", "99999", 1, 1) fails :wrong_length(5)

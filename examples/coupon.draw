@@ -1,2 +1,3 @@
 main 04721 series 17
 extra 88311
+end

@@ -18,3 +18,4 @@ prize first1   1.50  first 1 of main
 combine bonus with top
 combine first1 first2 with last1 last2 last3 last4
 combine second with all
+end

@@ -4,21 +4,23 @@ const with_series = """
   drawn main extra
   prize bonus 9 full of main with series
   prize second 1 full of extra
+  end
   """
 
+// Closes the results with `end`.
 fn refusal(plan_text: Str, results: Str) -> Text {
   plan = Plan.compile(plan_text)
-  _ = Draw.read(plan, results) catch mistake { return "{mistake.line}: {mistake.message}" }
+  _ = Draw.read(plan, "{results}\nend") catch mistake { return "{mistake.line}: {mistake.message}" }
   "accepted"
 }
 
 test "results are found by name, in any order" {
-  draw = Draw.read(Plan.compile(with_series), "extra 00009\nmain 04721 series 017\n")
+  draw = Draw.read(Plan.compile(with_series), "extra 00009\nmain 04721 series 017\nend")
   expect draw.results == [Drawn { number: 4721, series: 17 }, Drawn { number: 9, series: none }]
 }
 
 test "a series that no prize needs is ignored" {
-  draw = Draw.read(Plan.compile(with_series), "main 04721 series 17\nextra 00009 series 3")
+  draw = Draw.read(Plan.compile(with_series), "main 04721 series 17\nextra 00009 series 3\nend")
   expect draw.offers.map(offer => offer.series) == [17, none]
 }
 
@@ -35,6 +37,6 @@ test "a bad draw is refused" {
     expect refusal(with_series, results) == message
   }
 
-  expect refusal("digits 1\ndrawn n\nprize p 1 full of n", "n 1 series 1")
+  expect refusal("digits 1\ndrawn n\nprize p 1 full of n\nend", "n 1 series 1")
     == "1: the plan has no series"
 }

@@ -47,6 +47,7 @@ pub spec fn gives_extractions(all_lines: [Line], names: [Text]) -> Bool {
       if line.keyword == "drawn" { line.arguments == names }
     })
     and names.size >= 1
+    and not names.has("end")
     and every j in 0..names.size {
       every i in 0..j { names[i] != names[j] }
     }

@@ -1,4 +1,4 @@
-// Splits the text of a plan or a draw into lines of words.
+// Splits the text of a plan or a draw into lines of words, and checks that it's whole.
 
 // Why a plan or a draw was refused, in English, for whoever wrote it.
 pub data Mistake {
@@ -21,8 +21,42 @@ pub spec fn statements(text: [u8]) -> [[u8]] { lines_of(text).map(line => line.c
 
 pub spec fn Line.words(self) -> [[u8]] { [@keyword.bytes] + @arguments.map(word => word.bytes) }
 
-// Leaves out blank lines, and comments, which begin with # and may be in any encoding.
+// Returns the lines before `end`. Without that line, a file that's cut short could still be well
+// formed, and pay the wrong amounts.
 pub fn read_lines(text: [u8]) -> List<Line> fails Mistake {
+  claim succeeds == (split_lines(text) returns written and closes_with_end(written))
+  claim if succeeds {
+    split_lines(text) returns written and result == written[..written.size - 1]
+  }
+
+  var lines = split_lines(text)
+  at = lines.find_where(line => line.keyword == "end") else fail Mistake {
+    line: 0,
+    message: "there's no 'end' line, so the file may have been cut short",
+  }
+
+  if not lines[at].arguments.is_empty() {
+    fail lines[at].mistake("expected 'end' and no more words")
+  }
+
+  if lines.get(at + 1) is some(next) {
+    fail next.mistake("only blank lines and comments may follow 'end'")
+  }
+
+  lines.truncate(at)
+  lines
+}
+
+// The last line is the one word `end`, and no other line begins with that word.
+spec fn closes_with_end(lines: [Line]) -> Bool {
+  lines is [.., last]
+    and last.keyword == "end"
+    and last.arguments.size == 0
+    and every line in lines[..lines.size - 1] { line.keyword != "end" }
+}
+
+// Leaves out blank lines, and comments, which begin with # and may be in any encoding.
+fn split_lines(text: [u8]) -> List<Line> {
   claim succeeds == every line in lines_of(text) {
     line.cut('#').0.utf8() is not none and not has_other_line_break(line)
   }

@@ -5,14 +5,18 @@ const header = "digits 5\nseries 55\ndrawn main extra\n"
 const three_prizes =
   header + "prize a 1 last 1 of main\nprize b 2 first 1 of main\nprize c 3 full of extra\n"
 
+// Closes the text with `end`.
 fn refusal(text: [u8]) -> Text {
-  _ = Plan.compile(text) catch mistake { return "{mistake.line}: {mistake.message}" }
+  _ = Plan.compile(concat([text, "\nend"])) catch mistake {
+    return "{mistake.line}: {mistake.message}"
+  }
+
   "accepted"
 }
 
 // Names each pair of the three prizes that the lines combine.
 fn combined_pairs(combine_lines: Str) -> List<Text> {
-  plan = Plan.compile(three_prizes + combine_lines)
+  plan = Plan.compile("{three_prizes}{combine_lines}\nend")
   var pairs = List<Text>()
   for i, one in plan.prizes {
     for j, other in plan.prizes {
@@ -37,6 +41,7 @@ test "each kind of prize is read, and they're ranked by value and then as writte
     prize bonus 90000   full of main with series
 
     {header}
+    end
     """)
 
   expect plan.format == Format { digits: 5, last_series: 55 }

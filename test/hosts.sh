@@ -99,20 +99,32 @@ expect_unheard "$plan" "$draw" 4721 17
 expect_unheard --range "$plan" "$draw" 04720-04729 17
 
 plan=$work/plan draw=$work/draw
-printf 'digits 3\ndrawn n\nprize p 1 last 4 of n\n' > "$plan"
-: > "$draw"
+
+# Nothing is spoken from a file that's cut short.
+cut_short="there's no 'end' line, so the file may have been cut short"
+sed '/^prize last2/,$d' examples/coupon.plan > "$plan"
+cp examples/coupon.draw "$draw"
+expect 2 "$plan: $cut_short" 55521 3
+: > "$plan"
+expect 2 "$plan: $cut_short" 55521 3
+cp examples/coupon.plan "$plan"
+printf 'extra 88311\nmain 04721 series 1' > "$draw"
+expect 2 "$draw: $cut_short" 04721 1
+
+printf 'digits 3\ndrawn n\nprize p 1 last 4 of n\nend\n' > "$plan"
+echo end > "$draw"
 expect 2 "$plan:3: expected a number from 1 to 3, not '4'" 007
-printf 'digits 3\ndrawn n\nprize p 1 last 2 of n\n' > "$plan"
+printf 'digits 3\ndrawn n\nprize p 1 last 2 of n\nend\n' > "$plan"
 expect 2 "$draw: there's no 'n' line" 007
-echo 'n 907' > "$draw"
+printf 'n 907\nend\n' > "$draw"
 expect 0 'say: Un euro. Por las dos últimas cifras.\npay: 100 cents' 007
 expect 0 'say: Diez euros en total. Mil cupones, diez con premio.\ntotal: 1000 cents' \
   --range 000-999
 expect_bad_series 'Este sorteo no tiene series.' 007
 
 # The largest lottery, where a tenth of the tickets win a cent.
-printf 'digits 12\nseries 999999\ndrawn n\nprize p 0.01 last 1 of n\n' > "$plan"
-echo 'n 000000000007' > "$draw"
+printf 'digits 12\nseries 999999\ndrawn n\nprize p 0.01 last 1 of n\nend\n' > "$plan"
+printf 'n 000000000007\nend\n' > "$draw"
 expect 0 "say: Novecientos noventa y nueve billones novecientos noventa y nueve mil millones de \
 euros en total. Novecientos noventa y nueve mil novecientos noventa y nueve billones de cupones, \
 noventa y nueve mil novecientos noventa y nueve billones novecientos mil millones con premio.

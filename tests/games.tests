@@ -136,10 +136,12 @@ const line_ends: [Str; 5] = ["\n", "\r\n", "\n\n", " # A comment.\n", "\n#combin
 
 fn typed(lines: [Text], edit rng: random.Rng) -> Text {
   var text = ""
-  for at, line in lines {
-    if at > 0 { text.add(line_ends[rng.below(5)]) }
+  for line in lines {
     text.add(line.replace(" ", spaces[rng.below(3)]))
+    text.add(line_ends[rng.below(5)])
   }
 
+  text.add("end")
+  if rng.below(2) == 0 { text.add(line_ends[rng.below(5)]) }
   text
 }

@@ -17,7 +17,7 @@ static lottery_Bytes bytes(const char *text) {
 static void win_every_prize(const char *plan_text) {
   lottery_PlanOrMistake plan = lottery_compile_plan(bytes(plan_text));
   assert(plan.kind == lottery_PlanOrMistake_ok);
-  lottery_DrawOrMistake draw = lottery_read_draw(&plan.ok, bytes("n 7"));
+  lottery_DrawOrMistake draw = lottery_read_draw(&plan.ok, bytes("n 7\nend"));
   assert(draw.kind == lottery_DrawOrMistake_ok);
   lottery_WinningsOrRefusal won = lottery_check_ticket(&draw.ok, bytes("7"), lottery_no_series);
   assert(won.kind == lottery_WinningsOrRefusal_ok && won.ok.cents == PRIZES);
@@ -45,6 +45,7 @@ static bool is_cheap(const char *combine_format) {
 
   fputs("\ncombine", file);
   for (int at = 0; at < PRIZES; at++) fprintf(file, " p%d", at);
+  fputs("\nend", file);
   fclose(file);
   clock_t start = clock();
   bool has_room = fits(text);

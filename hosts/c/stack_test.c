@@ -29,6 +29,8 @@ static lottery_Draw crowded_draw(void) {
     fprintf(draw_file, "n%d %012d series %d\n", at, 0, 1 + 2 * at);
   }
 
+  fputs("\nend", plan_file);
+  fputs("end", draw_file);
   fclose(plan_file);
   fclose(draw_file);
   lottery_PlanOrMistake plan = lottery_compile_plan(bytes(plan_text));

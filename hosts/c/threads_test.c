@@ -18,7 +18,8 @@ static const char plan_text[] =
   "prize bonus 99.99 last 3 of n with series\n"
   "prize head 6.01 first 2 of n\n"
   "prize tail 1.50 last 1 of n\n"
-  "combine bonus head tail\n";
+  "combine bonus head tail\n"
+  "end\n";
 
 static lottery_Draw draw;
 
@@ -54,7 +55,7 @@ static void *check_series(void *argument) {
 int main(void) {
   lottery_PlanOrMistake plan = lottery_compile_plan(bytes(plan_text));
   assert(plan.kind == lottery_PlanOrMistake_ok);
-  lottery_DrawOrMistake drawn = lottery_read_draw(&plan.ok, bytes("n 00000 series 2"));
+  lottery_DrawOrMistake drawn = lottery_read_draw(&plan.ok, bytes("n 00000 series 2\nend"));
   assert(drawn.kind == lottery_DrawOrMistake_ok);
   lottery_drop_Plan(&plan.ok);
   draw = drawn.ok;
