@@ -175,14 +175,27 @@ pub spec fn are_combine_lines_valid(all_lines: [Line], prizes: [Prize]) -> Bool 
   }
 }
 
-// The words are two lists of prizes on either side of `with`, or else one group.
+// The words are two lists of prizes on either side of `with`, or else one group. They have to
+// combine something, unless they say `all`, which suits even a plan of one prize.
 pub spec fn spells_combination(words: [Text], prizes: [Prize]) -> Bool {
-  if words.find("with") is some(at) {
+  has_lists = if words.find("with") is some(at) {
     0 < at < words.size - 1
-      and are_known(words[..at], prizes)
-      and are_known(words[at + 1..], prizes)
+      and spells_list(words[..at], prizes)
+      and spells_list(words[at + 1..], prizes)
   } else {
-    (words.size >= 2 or words is ["all"]) and are_known(words, prizes)
+    spells_list(words, prizes)
+  }
+
+  has_lists and (words.has("all") or joins_two_prizes(words, prizes))
+}
+
+spec fn spells_list(words: [Text], prizes: [Prize]) -> Bool {
+  words is ["all"] or not words.has("all") and are_known(words, prizes)
+}
+
+spec fn joins_two_prizes(words: [Text], prizes: [Prize]) -> Bool {
+  any one in prizes {
+    any other in prizes { one.name != other.name and puts_with(words, one, other) }
   }
 }
 

@@ -127,3 +127,48 @@ test "a bad prize or combination is refused" {
   expect refusal("digits 5\ndrawn main\nprize a 1 full of main with series")
     == "3: this prize needs a series, and the plan has no 'series' line"
 }
+
+// Every list of up to three words, from `all` and the three prizes.
+fn short_lists() -> List<List<Text>> {
+  words: List<Text> = ["a", "b", "c", "all"]
+  var lists = List<List<Text>>()
+  for first in words {
+    lists.push([first])
+    for second in words {
+      lists.push([first, second])
+      for third in words { lists.push([first, second, third]) }
+    }
+  }
+
+  lists
+}
+
+fn expect_combination(line: Str, left: [Text], right: [Text]) {
+  var pairs = List<Text>()
+  for one in ["a", "b", "c"].filter(name => left.has(name) or left.has("all")) {
+    for other in ["a", "b", "c"].filter(name => right.has(name) or right.has("all")) {
+      if one != other { pairs.push_unique(min(one, other) + max(one, other)) }
+    }
+  }
+
+  if left.size > 1 and left.has("all") or right.size > 1 and right.has("all") {
+    expect refusal(three_prizes + line)
+      == "7: 'all' must stand alone, as the whole list or a whole side of 'with'"
+  } else if pairs.is_empty() {
+    expect refusal(three_prizes + line) == "7: a prize can't combine with itself"
+  } else {
+    expect combined_pairs(line) == pairs.sorted()
+  }
+}
+
+test "a combine line is refused just when all hides a word beside it, or it combines nothing" {
+  set_time_limit(120s)
+  lists = short_lists()
+  for left in lists {
+    start = "combine {left.join(" ")}"
+    if left.size > 1 { expect_combination(start, left, left) }
+    for right in lists {
+      expect_combination("{start} with {right.join(" ")}", left, right)
+    }
+  }
+}
