@@ -3,7 +3,6 @@
 ## Open questions
 - **Should two small prizes beat one larger prize?** Say a ticket matches a prize of 10 euros that combines with nothing, and two of 6 euros that combine with each other. The spec says "the most valuable one", so it gets 10 euros and not 12, which is less than a ticket that matches only the two small prizes. A plan avoids this if each prize is worth at least all that it displaces.
 - **Which of two equal prizes should be paid?** The spec doesn't say, and it can change the amount. Say a ticket matches two prizes of 6 euros that don't combine, and only one of them combines with a third, of 1 euro. The one that's written first in the plan is paid, so the ticket gets 6 or 7 euros by the order of the lines. A plan favors the customer by writing first the one that combines with more.
-- **Should a likely slip in a `combine` line be refused?** `combine second all`, with its `with` forgotten, combines every prize with every other, so the example pays 282.50 euros for 14721 and not 250. `combine bonus with bonus` does nothing. Both are accepted. The alternative is to refuse `all` beside a name, and a line that combines nothing.
 - **How large can a real plan be?** A range can't be interrupted, and with many leading and final digit prizes it's slow: 2 s for 800 prizes on 50 numbers of five digits, and README.md has larger cases. No plan is refused for its size.
 - **Which language is spoken?** The spec doesn't say. What a vendor hears is in Spanish, and in euros. Plans and draws, and the mistakes found in them, are in English.
 
@@ -28,6 +27,7 @@
 - Every drawn number has all of the plan's digits, even if its prizes only look at the last.
 - Lines in a plan or a draw end in LF or CR LF. Any other line break inside a line, such as a lone CR, is refused, even in a comment, where it could hide a prize.
 - Of several mistakes in a file, a line that isn't UTF-8 or has a stray line break is reported first. Next comes a missing `end`, at line 0, or the first line with words after `end`. Mistakes in what the other lines say come last.
+- `combine a with` is refused for its empty side, and `combine x x` for its name if there's no prize `x`. Neither is told that a prize can't combine with itself.
 - A draw has no date, so the C program has to check that it's for the ticket's day.
 - A prize is worth at least a cent, and can't be named `all` or `with`.
 - The limits on digits and series are there so that a count of tickets fits in 64 bits.

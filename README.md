@@ -44,13 +44,16 @@ Pass a number as it's printed, with its leading zeros. If the plan has no series
 | `drawn main extra` | Names each number that's drawn. None can be named `end`. |
 | `prize NAME EUROS RULE of DRAWN` | A prize. Write euros as `35000`, `1.50` or `1,50`, with no thousands separator. |
 | `prize … with series` | A series bonus, for which the series has to match too. |
-| `combine a b c` | These prizes all combine with each other. If `all` is among them, every prize combines with every other. |
-| `combine a b with c d` | Each prize on the left combines with each on the right. `all` stands for every prize. |
+| `combine a b c` | These prizes all combine with each other. |
+| `combine all` | Every prize combines with every other. |
+| `combine a b with c d` | Each prize on the left combines with each on the right. Either side may be `all`, for every prize. |
 | `end` | The file is whole. Only blank lines and comments may follow. |
 
 A rule is `full`, `first N`, `last N`, `neighbors` or `wrapping neighbors`. Neighbors are the number before and the one after, and only with `wrapping` is 99999 beside 00000.
 
 **No prizes combine unless the plan says so,** not even a series bonus. A ticket gets the most valuable prize that it matches, and then, going down in value, each that combines with all those it already has.
+
+A `combine` line is refused if `all` doesn't stand alone, as in `combine a all`, or if it only puts a prize with itself, as in `combine a with a`.
 
 A draw has a line for each drawn number, as in [examples/coupon.draw](examples/coupon.draw). It gives the series too if a prize needs it, as in `main 04721 series 17`, and closes with `end`.
 

@@ -1,6 +1,8 @@
 // What each line of a plan means, as README.md describes it. Only claims use this. It's kept apart
 // from the code that reads a plan, so that one slip can't change both.
 
+part proofs/grammar
+
 import ./lines { Line, is_digits }
 import ./payout { Combination, can_combine }
 import ./plan { Plan, Prize }
@@ -175,33 +177,33 @@ pub spec fn are_combine_lines_valid(all_lines: [Line], prizes: [Prize]) -> Bool 
   }
 }
 
-// The words are two lists of prizes on either side of `with`, or else one group. They have to
-// combine something, unless they say `all`, which suits even a plan of one prize.
+// The words are two lists of prizes on either side of `with`, or else one group.
 pub spec fn spells_combination(words: [Text], prizes: [Prize]) -> Bool {
-  has_lists = if words.find("with") is some(at) {
-    0 < at < words.size - 1
-      and spells_list(words[..at], prizes)
-      and spells_list(words[at + 1..], prizes)
-  } else {
-    spells_list(words, prizes)
-  }
+  opaque
 
-  has_lists and (words.has("all") or joins_two_prizes(words, prizes))
+  if words.find("with") is some(at) {
+    0 < at < words.size - 1 and spells_sides(words[..at], words[at + 1..], prizes)
+  } else {
+    spells_sides(words, words, prizes)
+  }
 }
 
-spec fn spells_list(words: [Text], prizes: [Prize]) -> Bool {
+// The sides have to join two different prizes, unless one is `all`, which suits a plan of any size.
+spec fn spells_sides(left: [Text], right: [Text], prizes: [Prize]) -> Bool {
+  spells_list(left, prizes)
+    and spells_list(right, prizes)
+    and (left is ["all"] or right is ["all"] or any one in left {
+      any other in right { one != other }
+    })
+}
+
+pub spec fn spells_list(words: [Text], prizes: [Prize]) -> Bool {
   words is ["all"] or not words.has("all") and are_known(words, prizes)
 }
 
-spec fn joins_two_prizes(words: [Text], prizes: [Prize]) -> Bool {
-  any one in prizes {
-    any other in prizes { one.name != other.name and puts_with(words, one, other) }
-  }
-}
-
-pub spec fn are_known(words: [Text], prizes: [Prize]) -> Bool {
+spec fn are_known(words: [Text], prizes: [Prize]) -> Bool {
   every word in words {
-    word == "all" or any prize in prizes { prize.name == word }
+    any prize in prizes { prize.name == word }
   }
 }
 

@@ -2,7 +2,7 @@
 
 import ./grammar
 import ./lines { Line, Mistake, missing_line, only_line, read_lines }
-import ./payout { Cents, Combination }
+import ./payout { Cents, Combination, can_combine }
 import ./rules { Rule }
 import ./tickets { Format, max_digits, max_series, no_series }
 
@@ -56,6 +56,12 @@ pub fn Plan.compile(text: [u8]) -> Plan fails Mistake {
   format = read_format(all_lines)
   extractions = read_extractions(all_lines)
   prizes = ranked_prizes(all_lines, format, extractions)
+  prove every plan: Plan {
+    if grammar.gives_plan(all_lines, plan) { grammar.are_combine_lines_valid(all_lines, prizes) }
+  } by {
+    grammar.same_combine_lines_are_valid(all_lines, extractions, plan.prizes, prizes)
+  }
+
   Plan { format, extractions, prizes, combinations: read_combinations(all_lines, prizes) }
 }
 
@@ -217,6 +223,10 @@ fn read_rule(line: Line, words: [Text], format: Format) -> Rule {
 // The names on a `combine` line. Each prize on one side combines with each prize on the other.
 data Sides { left: List<Text>, right: List<Text> }
 
+spec fn Sides.put_with(self, one: Prize, other: Prize) -> Bool {
+  grammar.mentions(@left, one) and grammar.mentions(@right, other)
+}
+
 fn read_combinations(all_lines: [Line], prizes: [Prize]) -> List<Combination> {
   claim succeeds == grammar.are_combine_lines_valid(all_lines, prizes)
   claim if succeeds { result.size == prizes.size }
@@ -224,38 +234,58 @@ fn read_combinations(all_lines: [Line], prizes: [Prize]) -> List<Combination> {
 
   written =
     all_lines.filter(line => line.keyword == "combine").map(line => read_sides(line, prizes))
-  prizes.map(prize => combination_of(prize.name, written))
+  combinations = prizes.map(prize => combination_of(prize.name, written))
+
+  // The search is much shorter if it goes from the combinations to the sides, and then to the
+  // lines.
+  prove every a, one in prizes {
+    every b, other in prizes {
+      can_combine(combinations, a, b)
+        == (a != b
+          and any sides in written { sides.put_with(one, other) or sides.put_with(other, one) })
+    }
+  }
+
+  combinations
 }
 
 fn read_sides(line: Line, prizes: [Prize]) -> Sides {
   claim succeeds == grammar.spells_combination(line.arguments, prizes)
   claim every one: Prize, other: Prize {
     if succeeds {
-      (grammar.mentions(result.left, one) and grammar.mentions(result.right, other))
-        == grammar.puts_with(line.arguments, one, other)
+      result.put_with(one, other) == grammar.puts_with(line.arguments, one, other)
     }
   }
 
   names = line.arguments
-  if names.find("with") is some(at) and 0 < at < names.size - 1 {
+  sides = if names.find("with") is some(at) and 0 < at < names.size - 1 {
     check_names(line, names[..at], prizes)
     check_names(line, names[at + 1..], prizes)
-    return Sides { left: names[..at], right: names[at + 1..] }
-  }
-
-  if names.has("with") or names.size < 2 and names is not ["all"] {
+    Sides { left: names[..at], right: names[at + 1..] }
+  } else if names.has("with") or names.size < 2 and names is not ["all"] {
     fail line.mistake("expected 'combine PRIZE PRIZE...' or 'combine PRIZE... with PRIZE...'")
+  } else {
+    check_names(line, names, prizes)
+    Sides { left: names, right: names }
   }
 
-  check_names(line, names, prizes)
-  Sides { left: names, right: names }
+  if names[0] != "all" and sides.name_only(names[0]) {
+    fail line.mistake("a prize can't combine with itself")
+  }
+
+  sides
 }
 
 fn check_names(line: Line, names: [Text], prizes: [Prize]) {
-  claim succeeds == grammar.are_known(names, prizes)
+  claim succeeds == grammar.spells_list(names, prizes)
+
+  if names is ["all"] { return }
+  if names.has("all") {
+    fail line.mistake("'all' must stand alone, as the whole list or a whole side of 'with'")
+  }
 
   for name in names {
-    if name != "all" and not prizes.any(prize => prize.name == name) {
+    if not prizes.any(prize => prize.name == name) {
       fail line.mistake("there's no prize named '{name}'")
     }
   }
@@ -278,6 +308,10 @@ fn combination_of(name: Text, written: [Sides]) -> Combination {
   }
 
   Combination { with_all: written.any(sides => sides.combine_with_all(name)), left_in, right_in }
+}
+
+fn Sides.name_only(self, name: Text) -> Bool {
+  @left.all(word => word == name) and @right.all(word => word == name)
 }
 
 fn Sides.combine_with_all(self, name: Text) -> Bool {

@@ -1,5 +1,3 @@
-import ./payout { can_combine }
-
 const header = "digits 5\nseries 55\ndrawn main extra\n"
 
 const three_prizes =

@@ -17,10 +17,30 @@ pub data Prize { cents: Amount, kind: Kind, drawn: Length, needs_series: Bool }
 pub data Drawn { digits: [Digit; 12], series: Length }
 type Results = List<Drawn> where 1 <= it.size <= 12
 
-// Some prizes that a `combine` line names, with or without the word `all`.
-pub type Side = one(Slot) | several(Slot, List<Slot>) | all(List<Slot>)
-pub type Combine = pair(Slot, Slot) | across(Side, Side) | group(Slot, Side) | everything
-type Combines = List<Combine> where it.size <= 36
+// Some prizes that a `combine` line names, or else the word `all`.
+pub type Side = one(Slot) | several(Slot, List<Slot>) | all
+pub type Combine = pair(Slot, Slot) | across(Side, Side) | group(Slot, List<Slot>) | everything
+
+// A plan is refused if a line names only one prize.
+type ValidCombine = Combine where Set.of(it.slots()).size > 1
+type Combines = List<ValidCombine> where it.size <= 36
+
+fn Combine.slots(self) -> List<Slot> {
+  match self {
+    :pair(a, b) => [a, b]
+    :across(left, right) => left.slots() + right.slots()
+    :group(first, rest) => [first] + rest
+    :everything => Side.all.slots()
+  }
+}
+
+fn Side.slots(self) -> List<Slot> {
+  match self {
+    :one(slot) => [slot]
+    :several(first, rest) => [first] + rest
+    :all => [0, 1, 2, 3, 4, 5]
+  }
+}
 
 pub data Game {
   digits: Length,
@@ -116,7 +136,7 @@ fn combine_line(combine: Combine) -> Text {
   match combine {
     :pair(a, b) => "combine {prize_names[a]} with {prize_names[b]}"
     :across(left, right) => "combine {left.words()} with {right.words()}"
-    :group(first, rest) => "combine {prize_names[first]} {rest.words()}"
+    :group(first, rest) => "combine {prize_names[first]} {names_of(rest)}"
     :everything => "combine all"
   }
 }
@@ -125,7 +145,7 @@ fn Side.words(self) -> Text {
   match self {
     :one(slot) => prize_names[slot]
     :several(first, rest) => "{prize_names[first]} {names_of(rest)}"
-    :all(others) => "all {names_of(others)}"
+    :all => "all"
   }
 }
 

@@ -21,6 +21,9 @@ test "a plan's mistake names the line that's wrong" (game: Game, place: u8) {
     "prize with 1 full of n1",
     "combine a with q",
     "combine a with z with all",
+    "combine a all",
+    "combine z with all a",
+    "combine a with a",
     "# A comment.\rcombine all",
   ] {
     (text, number) = with_line(game.plan_text(), bad, place)

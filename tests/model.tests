@@ -28,7 +28,7 @@ fn is_on(side: Side, slot: Slot) -> Bool {
   match side {
     :one(only) => slot == only
     :several(first, rest) => slot == first or rest.has(slot)
-    :all(_) => true
+    :all => true
   }
 }
 
@@ -36,7 +36,7 @@ fn combines_with(game: Game, one: Slot, other: Slot) -> Bool {
   game.combines.any(line => match line {
     :pair(left, right) => one == left and other == right
     :across(left, right) => is_on(left, one) and is_on(right, other)
-    :group(first, rest) => [one, other].all(slot => slot == first or is_on(rest, slot))
+    :group(first, rest) => [one, other].all(slot => slot == first or rest.has(slot))
     :everything => true
   })
 }

@@ -60,7 +60,6 @@ int main(void) {
   bool passed = is_cheap("combine p%d with all");
   passed &= is_cheap("combine all with p%d");
   passed &= is_cheap("combine all with all");
-  passed &= is_cheap("combine p%d all");
   passed &= is_cheap("combine all");
   passed &= is_cheap("combine p%d with p%d");
   passed &= is_cheap("combine p%d p%d");
