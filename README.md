@@ -65,7 +65,8 @@ These hold for every input, and are claimed on the calls in [lottery.stet](lotte
 **Plans and draws.** [src/grammar.stet](src/grammar.stet) says what each line of a plan means.
 - A plan has just the digits, series, drawn numbers and prizes that its text gives, to the cent. Two prizes combine exactly when a `combine` line says so, whether by sides, as a group or through `all`.
 - A draw has just the numbers and series that its text gives.
-- A plan or a draw is accepted exactly when it's well formed and within the limits above. An amount has to fit in 64 bits. A line with a stray line break inside it isn't well formed, and finding those is only tested.
+- A plan or a draw is accepted exactly when it's well formed and within the limits above, which includes the rules for `end` and for `combine` lines. An amount has to fit in 64 bits. A line with a stray line break inside it isn't well formed, and finding those is only tested.
+- Wherever an accepted plan or draw is cut short, at any byte, what's left is refused, or is read as the very same plan or draw.
 
 **Tickets.**
 - A ticket is paid only for prizes that it matches, and once for each. Leading zeros count as digits, and neighbors wrap around only under that rule.

@@ -7,7 +7,7 @@ must not panic
 
 import ./src/blocks { Block, sum_over }
 import ./src/counting
-import ./src/draw { Draw, Drawn, are_complete, are_written_in }
+import ./src/draw { Draw, Drawn, are_complete, are_written_in, every_line_is_needed }
 import ./src/grammar
 import ./src/lines { Mistake, read_lines }
 import ./src/payout { Cents, total_cents }
@@ -89,6 +89,15 @@ pub proof fn cutting_never_changes_a_plan(text: [u8], size: Size) {
   claim if compile_plan(text) returns whole and compile_plan(text[..size]) returns left {
     identical(left, whole)
   }
+
+  // No line of a plan begins with a word that could be cut down to `end`.
+  lines.cutting_leaves_whole_lines(text, size)
+  if compile_plan(text) succeeds
+      and read_lines(text) returns written
+      and read_lines(text[..size]) returns kept {
+    prove kept.size == written.size
+    prove kept == written
+  }
 }
 
 // Wherever a draw is cut short, what's left is refused or is the same draw.
@@ -97,6 +106,15 @@ pub proof fn cutting_never_changes_a_draw(plan: Plan, text: [u8], size: Size) {
 
   claim if read_draw(plan, text) returns whole and read_draw(plan, text[..size]) returns left {
     identical(left, whole)
+  }
+
+  // A drawn number's name could be cut down to `end`, but then that number is missing.
+  lines.cutting_leaves_whole_lines(text, size)
+  if read_draw(plan, text) returns whole
+      and read_draw(plan, text[..size]) returns left
+      and read_lines(text) returns written
+      and read_lines(text[..size]) returns kept {
+    every_line_is_needed(left, whole, kept, written)
   }
 }
 

@@ -56,20 +56,16 @@ spec fn Drawn.is_written_as(self, words: [Text], format: Format) -> Bool {
 }
 
 pub fn Draw.read(plan: Plan, text: [u8]) -> Draw fails Mistake {
+  Draw.from_lines(plan, read_lines(text))
+}
+
+fn Draw.from_lines(plan: Plan, all_lines: [Line]) -> Draw {
   claim if succeeds { identical(result.plan, plan) }
-  claim if succeeds {
-    read_lines(text) returns written and are_written_in(result.results, plan, written)
-  }
-
+  claim if succeeds { are_written_in(result.results, plan, all_lines) }
   claim every results: List<Drawn> {
-    if read_lines(text) returns written
-        and are_written_in(results, plan, written)
-        and are_complete(results, plan) {
-      succeeds
-    }
+    if are_written_in(results, plan, all_lines) and are_complete(results, plan) { succeeds }
   }
 
-  all_lines = read_lines(text)
   for line in all_lines {
     if not plan.extractions.has(line.keyword) {
       fail line.mistake("'{line.keyword}' isn't a drawn number")

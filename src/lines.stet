@@ -1,5 +1,7 @@
 // Splits the text of a plan or a draw into lines of words, and checks that it's whole.
 
+part proofs/lines
+
 // Why a plan or a draw was refused, in English, for whoever wrote it.
 pub data Mistake {
   // Lines count from 1. This is 0 if the mistake is that a line is missing.
@@ -20,6 +22,18 @@ spec fn lines_of(text: [u8]) -> [[u8]] {
 pub spec fn statements(text: [u8]) -> [[u8]] { lines_of(text).map(line => line.cut('#').0) }
 
 pub spec fn Line.words(self) -> [[u8]] { [@keyword.bytes] + @arguments.map(word => word.bytes) }
+
+spec fn Line.numbered(self) -> (Int, [[u8]]) { (@number, @words()) }
+
+// The number and the words of each line that has any.
+spec fn numbered_words(lines: [[u8]]) -> [(Int, [[u8]])] {
+  claim every line in result { line.1.size > 0 }
+
+  last = lines.last() else return []
+  before = numbered_words(lines[..lines.size - 1])
+  words = last.cut('#').0.word_list()
+  if words.size > 0 { before + [(lines.size, words)] } else { before }
+}
 
 // Returns the lines before `end`. Without that line, a file that's cut short could still be well
 // formed, and pay the wrong amounts.
@@ -67,10 +81,15 @@ fn split_lines(text: [u8]) -> List<Line> {
       == statements(text).map(statement => statement.word_list()).filter(words => words.size > 0)
   }
 
+  claim if succeeds {
+    result.map(line => line.numbered()) == numbered_words(lines_of(text))
+  }
+
   var lines = List<Line>()
   for index, bytes in (text.strip_prefix(byte_order_mark) else text).split('\n').list() {
     invariant lines.map(line => line.words())
       == statements(text)[..index].map(done => done.word_list()).filter(words => words.size > 0)
+    invariant lines.map(line => line.numbered()) == numbered_words(lines_of(text)[..index])
 
     if has_other_line_break(bytes) {
       fail Mistake { line: index + 1, message: "this line has a line break that isn't LF or CR LF" }
@@ -81,6 +100,7 @@ fn split_lines(text: [u8]) -> List<Line> {
     words = statement.words().map(word => copy word)
     prove code == statements(text)[index]
     prove words.map(word => word.bytes) == code.word_list()
+    prove lines_of(text)[..index + 1][..index] == lines_of(text)[..index]
     if not words.is_empty() {
       lines.push(Line { number: index + 1, keyword: words[0], arguments: words[1..] })
     }

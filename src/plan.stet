@@ -37,16 +37,14 @@ pub spec fn Prize.fits(self, format: Format, extractions: Int) -> Bool {
     and if @needs_series { format.last_series >= 1 }
 }
 
-pub fn Plan.compile(text: [u8]) -> Plan fails Mistake {
-  claim if succeeds {
-    read_lines(text) returns written and grammar.gives_plan(written, result)
-  }
+pub fn Plan.compile(text: [u8]) -> Plan fails Mistake { Plan.from_lines(read_lines(text)) }
 
+fn Plan.from_lines(all_lines: [Line]) -> Plan {
+  claim if succeeds { grammar.gives_plan(all_lines, result) }
   claim every plan: Plan {
-    if read_lines(text) returns written and grammar.gives_plan(written, plan) { succeeds }
+    if grammar.gives_plan(all_lines, plan) { succeeds }
   }
 
-  all_lines = read_lines(text)
   for line in all_lines {
     if line.keyword is not "digits" | "series" | "drawn" | "prize" | "combine" {
       fail line.mistake("expected digits, series, drawn, prize or combine, not '{line.keyword}'")

@@ -1,4 +1,5 @@
-// Why going down a draw's offers pays exactly the prizes that the plan says a ticket wins.
+// Why going down a draw's offers pays exactly the prizes that the plan says a ticket wins, and
+// why a draw can't lose a line.
 
 part of draw
 
@@ -33,5 +34,22 @@ proof fn offers_paid_are_prizes_won(draw: Draw, ticket: Ticket, count: Size) {
 
     prove paid == if draw.wins(ticket, id) { earlier + [offer] } else { earlier }
     prove range_list(0, count) == range_list(0, id) + [id]
+  }
+}
+
+pub proof fn every_line_is_needed(left: Draw, whole: Draw, kept: [Line], written: [Line]) {
+  require kept.is_prefix_of(written), identical(left.plan, whole.plan)
+  require are_written_in(left.results, left.plan, kept)
+  require are_written_in(whole.results, whole.plan, written)
+  claim kept == written
+
+  plan = whole.plan
+  if kept.size < written.size {
+    lost = written[kept.size].keyword
+    prove plan.extractions.has(lost)
+    prove kept.count(line => line.keyword == lost) == 1
+    prove written == kept + written[kept.size..]
+    prove written[kept.size..].count(line => line.keyword == lost) >= 1
+    prove written.count(line => line.keyword == lost) >= 2
   }
 }
