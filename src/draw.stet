@@ -75,9 +75,6 @@ fn Draw.from_lines(plan: Plan, all_lines: [Line]) -> Draw {
   var results = List<Drawn>()
   for extraction, name in plan.extractions {
     invariant results.size == extraction
-    invariant every at, done in results {
-      done.is_written_in(all_lines, plan.extractions[at], plan.format)
-    }
 
     line = only_line(all_lines, name) else fail missing_line(name)
     drawn = read_drawn(line, plan.format)

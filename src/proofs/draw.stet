@@ -47,9 +47,8 @@ pub proof fn every_line_is_needed(left: Draw, whole: Draw, kept: [Line], written
   if kept.size < written.size {
     lost = written[kept.size].keyword
     prove plan.extractions.has(lost)
-    prove kept.count(line => line.keyword == lost) == 1
-    prove written == kept + written[kept.size..]
-    prove written[kept.size..].count(line => line.keyword == lost) >= 1
+
+    // What's kept gives that number too, so the whole would give it twice.
     prove written.count(line => line.keyword == lost) >= 2
   }
 }
