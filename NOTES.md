@@ -1,10 +1,7 @@
 # Notes
 
 ## Open questions
-- **Should two small prizes beat one larger prize?** Say a ticket matches a prize of 10 euros that combines with nothing, and two of 6 euros that combine with each other. The spec says "the most valuable one", so it gets 10 euros and not 12, which is less than a ticket that matches only the two small prizes. A plan avoids this if each prize is worth at least all that it displaces.
-- **Which of two equal prizes should be paid?** The spec doesn't say, and it can change the amount. Say a ticket matches two prizes of 6 euros that don't combine, and only one of them combines with a third, of 1 euro. The one that's written first in the plan is paid, so the ticket gets 6 or 7 euros by the order of the lines. A plan favors the customer by writing first the one that combines with more.
-- **How large can a real plan be?** A range can't be interrupted, and with many leading and final digit prizes it's slow: 2 s for 800 prizes on 50 numbers of five digits, and README.md has larger cases. No plan is refused for its size.
-- **Which language is spoken?** The spec doesn't say. What a vendor hears is in Spanish, and in euros. Plans and draws, and the mistakes found in them, are in English.
+None.
 
 ## Rules that must always hold
 1. A ticket is paid only for prizes that it matches, and for each of them only once.
@@ -16,7 +13,10 @@
 7. Wherever an accepted plan or draw is cut short, at any byte, what's left is either refused or gives exactly the answers of the whole.
 
 ## Other rules
+- "The most valuable one" is literal. A prize of 10 euros displaces two of 6 that would have combined.
 - Of two equal prizes that don't combine, the one that's written first in the plan is paid, even if the other would have combined with more.
+- No plan is refused for its size. A range can't be interrupted, and README.md gives the slow case.
+- Speech is in Spanish and in euros. Plans, draws and their mistakes are in English.
 - A losing ticket is spoken amount first too: "Cero euros. Sin premio."
 - A number with too few digits is refused, and not padded with zeros.
 - A series that isn't plain digits, such as `x`, `1-7` or `+17`, is refused aloud, just as one that doesn't exist is.
