@@ -47,6 +47,8 @@ Pass a number as it's printed, with its leading zeros. If the plan has no series
 | `combine a b c` | These prizes all combine with each other. |
 | `combine all` | Every prize combines with every other. |
 | `combine a b with c d` | Each prize on the left combines with each on the right. Either side may be `all`, for every prize. |
+| `limit 250` | The most that a vendor pays for one ticket, written like a prize's euros. Leave it out if there's no limit. |
+| `expires 30` | A ticket can be cashed through this many days after its draw, from 1 to 3650. Leave it out if tickets never expire. |
 | `end` | The file is whole. Only blank lines and comments may follow. |
 
 A rule is `full`, `first N`, `last N`, `neighbors` or `wrapping neighbors`. Neighbors are the number before and the one after, and only with `wrapping` is 99999 beside 00000.

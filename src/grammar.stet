@@ -4,24 +4,26 @@
 part proofs/grammar
 
 import ./lines { Line, is_digits }
-import ./payout { Combination, can_combine }
-import ./plan { Plan, Prize }
+import ./payout { Cents, Combination, can_combine }
+import ./plan { Days, Plan, Prize, max_days }
 import ./rules { Rule }
 import ./tickets { Format, max_digits, max_series }
 
-// "Every plan is accepted" ranges over the Format type, which takes its limits from these.
-claim max_digits == 12 and max_series == 999_999
+// "Every plan is accepted" ranges over the Format and Days types, which take these limits.
+claim max_digits == 12 and max_series == 999_999 and max_days == 3650
 
 // The lines say all that's in the plan, and nothing else.
 pub spec fn gives_plan(all_lines: [Line], plan: Plan) -> Bool {
   (every line in all_lines {
-    line.keyword is "digits" | "series" | "drawn" | "prize" | "combine"
+    line.keyword is "digits" | "series" | "drawn" | "prize" | "combine" | "limit" | "expires"
   })
     and gives_format(all_lines, plan.format)
     and gives_extractions(all_lines, plan.extractions)
     and gives_prizes(all_lines, plan.prizes, plan.extractions)
     and is_ranked(all_lines, plan.prizes)
     and gives_combinations(all_lines, plan.combinations, plan.prizes)
+    and gives_limit(all_lines, plan.limit)
+    and gives_expiry(all_lines, plan.expires)
 }
 
 pub spec fn gives_format(all_lines: [Line], format: Format) -> Bool {
@@ -31,6 +33,18 @@ pub spec fn gives_format(all_lines: [Line], format: Format) -> Bool {
     } else {
       gives_setting(all_lines, "series", format.last_series)
     }
+}
+
+pub spec fn gives_limit(all_lines: [Line], limit: Cents?) -> Bool {
+  cents = limit else return every line in all_lines { line.keyword != "limit" }
+  all_lines.count(line => line.keyword == "limit") == 1 and every line in all_lines {
+    if line.keyword == "limit" { line.arguments is [word] and spells_euros(word, cents) }
+  }
+}
+
+pub spec fn gives_expiry(all_lines: [Line], expires: Days?) -> Bool {
+  days = expires else return every line in all_lines { line.keyword != "expires" }
+  gives_setting(all_lines, "expires", days)
 }
 
 spec fn gives_setting(all_lines: [Line], keyword: Str, count: Int) -> Bool {

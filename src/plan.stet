@@ -6,6 +6,9 @@ import ./payout { Cents, Combination, can_combine }
 import ./rules { Rule }
 import ./tickets { Format, max_digits, max_series, no_series }
 
+pub const max_days = 3650
+pub type Days = Int where 1 <= it <= max_days
+
 pub data Prize {
   name: Text,
   cents: Cents,
@@ -24,6 +27,10 @@ pub type Plan {
   pub readonly prizes: List<Prize>,
   // There's one for each prize.
   pub readonly combinations: List<Combination>,
+  // The most that a vendor pays for one ticket, or none if there's no limit.
+  pub readonly limit: Cents?,
+  // How many days after its draw a ticket can still be cashed, or none if it never expires.
+  pub readonly expires: Days?,
 }
   claim @combinations.size == @prizes.size
   claim every prize in @prizes { prize.fits(@format, @extractions.size) }
@@ -46,8 +53,11 @@ fn Plan.from_lines(all_lines: [Line]) -> Plan {
   }
 
   for line in all_lines {
-    if line.keyword is not "digits" | "series" | "drawn" | "prize" | "combine" {
-      fail line.mistake("expected digits, series, drawn, prize or combine, not '{line.keyword}'")
+    if line.keyword is not "digits" | "series" | "drawn" | "prize" | "combine" | "limit"
+        | "expires" {
+      fail line.mistake(
+        "expected digits, series, drawn, prize, combine, limit or expires, not '{line.keyword}'"
+      )
     }
   }
 
@@ -60,7 +70,14 @@ fn Plan.from_lines(all_lines: [Line]) -> Plan {
     grammar.same_combine_lines_are_valid(all_lines, extractions, plan.prizes, prizes)
   }
 
-  Plan { format, extractions, prizes, combinations: read_combinations(all_lines, prizes) }
+  Plan {
+    format,
+    extractions,
+    prizes,
+    combinations: read_combinations(all_lines, prizes),
+    limit: read_limit(all_lines),
+    expires: read_expiry(all_lines),
+  }
 }
 
 fn read_format(all_lines: [Line]) -> Format {
@@ -73,6 +90,27 @@ fn read_format(all_lines: [Line]) -> Format {
   digits = read_setting(digits_line, max_digits)
   series_line = only_line(all_lines, "series") else return Format { digits, last_series: no_series }
   Format { digits, last_series: read_setting(series_line, max_series) }
+}
+
+fn read_limit(all_lines: [Line]) -> Cents? {
+  claim if succeeds { grammar.gives_limit(all_lines, result) }
+  claim every limit: Cents? {
+    if grammar.gives_limit(all_lines, limit) { succeeds }
+  }
+
+  line = try only_line(all_lines, "limit")
+  [amount] = line.arguments else fail line.mistake("expected 'limit EUROS'")
+  read_amount(line, amount)
+}
+
+fn read_expiry(all_lines: [Line]) -> Days? {
+  claim if succeeds { grammar.gives_expiry(all_lines, result) }
+  claim every expires: Days? {
+    if grammar.gives_expiry(all_lines, expires) { succeeds }
+  }
+
+  line = try only_line(all_lines, "expires")
+  read_setting(line, max_days)
 }
 
 fn read_setting(line: Line, most: Int) -> Int {
@@ -182,12 +220,16 @@ fn read_prize(line: Line, format: Format, extractions: [Text]) -> Prize {
   if name is "all" | "with" { fail line.mistake("a prize can't be named '{name}'") }
   Prize {
     name,
-    cents: read_euros(amount)
-      else fail line.mistake("expected euros above zero, such as 35000 or 1.50, not '{amount}'"),
+    cents: read_amount(line, amount),
     rule: read_rule(line, words[2..words.size - 2], format),
     extraction: extractions.find(drawn) else fail line.mistake("'{drawn}' isn't a drawn number"),
     needs_series,
   }
+}
+
+fn read_amount(line: Line, word: Str) -> Cents {
+  read_euros(word)
+    else fail line.mistake("expected euros above zero, such as 35000 or 1.50, not '{word}'")
 }
 
 // The cents follow a point or a comma. Three places are refused even if they're zeros, because in

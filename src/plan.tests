@@ -99,7 +99,36 @@ test "a bad header is refused" {
   expect refusal("digits 5\nseries 0") == "2: expected a number from 1 to 999999, not '0'"
   expect refusal("digits 5\ndrawn") == "2: expected 'drawn NAME...'"
   expect refusal("digits 5\ndrawn a b a") == "2: 'a' is drawn twice"
-  expect refusal("cifras 5") == "1: expected digits, series, drawn, prize or combine, not 'cifras'"
+  expect refusal("cifras 5")
+    == "1: expected digits, series, drawn, prize, combine, limit or expires, not 'cifras'"
+}
+
+fn limit_and_expiry(settings: Str) -> (Cents?, Days?) {
+  plan = Plan.compile("{three_prizes}{settings}\nend")
+  (plan.limit, plan.expires)
+}
+
+test limit_and_expiry {
+  ""                       => (none, none)
+  "limit 250"              => (some(25_000), none)
+  "expires 3650"           => (none, some(3650))
+  "expires 1\nlimit 11,99" => (some(1199), some(1))
+}
+
+test "a bad limit or expiry is refused" {
+  for (settings, message) in [
+    ("limit 0", "7: expected euros above zero, such as 35000 or 1.50, not '0'"),
+    ("limit 1.000", "7: expected euros above zero, such as 35000 or 1.50, not '1.000'"),
+    ("limit 1 000", "7: expected 'limit EUROS'"),
+    ("limit", "7: expected 'limit EUROS'"),
+    ("limit 250\nlimit 250", "8: 'limit' is given twice"),
+    ("expires 0", "7: expected a number from 1 to 3650, not '0'"),
+    ("expires 3651", "7: expected a number from 1 to 3650, not '3651'"),
+    ("expires 30 days", "7: expected 'expires COUNT'"),
+    ("expires 30\nexpires 30", "8: 'expires' is given twice"),
+  ] {
+    expect refusal(three_prizes + settings) == message
+  }
 }
 
 test "a bad prize or combination is refused" {
