@@ -41,7 +41,7 @@ Pass a number as it's printed, with its leading zeros. If the plan has no series
 |-|-|
 | `digits 5` | Every number has this many digits, up to 12. |
 | `series 55` | Series run from 1 to this, up to 999999. Leave it out if there are none. |
-| `drawn main extra` | Names each number that's drawn. None can be named `end`. |
+| `drawn main extra` | Names each number that's drawn. None can be named `end` or `date`. |
 | `prize NAME EUROS RULE of DRAWN` | A prize. Write euros as `35000`, `1.50` or `1,50`, with no thousands separator. |
 | `prize … with series` | A series bonus, for which the series has to match too. |
 | `combine a b c` | These prizes all combine with each other. |
@@ -57,7 +57,7 @@ A rule is `full`, `first N`, `last N`, `neighbors` or `wrapping neighbors`. Neig
 
 A `combine` line is refused if `all` doesn't stand alone, as in `combine a all`, or if it only puts a prize with itself, as in `combine a with a`.
 
-A draw has a line for each drawn number, as in [examples/coupon.draw](examples/coupon.draw). It gives the series too if a prize needs it, as in `main 04721 series 17`, and closes with `end`.
+A draw has a line for each drawn number, as in [examples/coupon.draw](examples/coupon.draw). It gives the series too if a prize needs it, as in `main 04721 series 17`, and closes with `end`. A line such as `date 2027-01-04` gives its day. Every date has exactly that form, and is a real day in the years 2000 to 9999.
 
 The time to total a range depends on the plan, and not on the range's size. All 5.5 million tickets of the example take under 2 ms, and 20 million tickets with 1,900 prizes take 35 ms. Many leading and final digit prizes on many drawn numbers are the slow case: with 12 digits, 480 prizes on 10 numbers take a second, and 4,400 on 100 numbers take over a minute.
 

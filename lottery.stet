@@ -7,7 +7,8 @@ must not panic
 
 import ./src/blocks { Block, sum_over }
 import ./src/counting
-import ./src/draw { Draw, Drawn, are_complete, are_written_in, every_line_is_needed }
+import ./src/dates { Date }
+import ./src/draw { Draw, Drawn, are_complete, are_written_in, every_line_is_needed, gives_date }
 import ./src/grammar
 import ./src/lines { Mistake, read_lines }
 import ./src/payout { Cents, total_cents }
@@ -61,18 +62,20 @@ export fn compile_plan(text: [u8]) -> Plan fails Mistake {
 
 // Reads a draw's results from their text. The draw doesn't refer to the plan or the text afterward.
 export fn read_draw(plan: Plan, text: [u8]) -> Draw fails Mistake {
-  // The draw has the plan's prizes, and the numbers and series that the text gives.
+  // The draw has the plan's prizes, and the date, numbers and series that the text gives.
   claim if succeeds {
     identical(result.plan, plan)
       and read_lines(text) returns written
       and are_written_in(result.results, plan, written)
+      and gives_date(written, result.date)
   }
 
   // A text that gives all that the plan needs is never refused.
-  claim every results: List<Drawn> {
+  claim every results: List<Drawn>, date: Date? {
     if read_lines(text) returns written
         and are_written_in(results, plan, written)
-        and are_complete(results, plan) {
+        and are_complete(results, plan)
+        and gives_date(written, date) {
       succeeds
     }
   }

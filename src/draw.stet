@@ -2,6 +2,7 @@
 
 part proofs/draw
 
+import ./dates { Date, read_date, spells_date }
 import ./lines { Line, Mistake, is_digits, missing_line, only_line, read_lines }
 import ./payout {
   Offer, can_combine, cents_won, chosen, is_most_valuable_first, matched, paid_offers,
@@ -15,6 +16,8 @@ pub data Drawn { number: Number, series: Series? }
 // One draw's results, with its own copy of the plan.
 pub type Draw {
   pub readonly plan: Plan,
+  // Only a settlement needs this.
+  pub readonly date: Date?,
   pub readonly results: List<Drawn>,
   // There's one for each of the plan's prizes.
   pub readonly offers: List<Offer>,
@@ -32,13 +35,20 @@ pub spec fn are_complete(results: [Drawn], plan: Plan) -> Bool {
     }
 }
 
-// The lines give each of the plan's drawn numbers once, and say nothing else.
+// The lines give each of the plan's drawn numbers once, and say nothing else but the date.
 pub spec fn are_written_in(results: [Drawn], plan: Plan, all_lines: [Line]) -> Bool {
   results.size == plan.extractions.size
-    and (every line in all_lines { plan.extractions.has(line.keyword) })
+    and (every line in all_lines { line.keyword == "date" or plan.extractions.has(line.keyword) })
     and every at, name in plan.extractions {
       results[at].is_written_in(all_lines, name, plan.format)
     }
+}
+
+pub spec fn gives_date(all_lines: [Line], date: Date?) -> Bool {
+  day = date else return every line in all_lines { line.keyword != "date" }
+  all_lines.count(line => line.keyword == "date") == 1 and every line in all_lines {
+    if line.keyword == "date" { line.arguments is [word] and spells_date(word, day) }
+  }
 }
 
 spec fn Drawn.is_written_in(self, all_lines: [Line], name: Str, format: Format) -> Bool {
@@ -62,16 +72,22 @@ pub fn Draw.read(plan: Plan, text: [u8]) -> Draw fails Mistake {
 fn Draw.from_lines(plan: Plan, all_lines: [Line]) -> Draw {
   claim if succeeds { identical(result.plan, plan) }
   claim if succeeds { are_written_in(result.results, plan, all_lines) }
-  claim every results: List<Drawn> {
-    if are_written_in(results, plan, all_lines) and are_complete(results, plan) { succeeds }
+  claim if succeeds { gives_date(all_lines, result.date) }
+  claim every results: List<Drawn>, date: Date? {
+    if are_written_in(results, plan, all_lines)
+        and are_complete(results, plan)
+        and gives_date(all_lines, date) {
+      succeeds
+    }
   }
 
   for line in all_lines {
-    if not plan.extractions.has(line.keyword) {
+    if line.keyword != "date" and not plan.extractions.has(line.keyword) {
       fail line.mistake("'{line.keyword}' isn't a drawn number")
     }
   }
 
+  date = read_date_line(all_lines)
   var results = List<Drawn>()
   for extraction, name in plan.extractions {
     invariant results.size == extraction
@@ -87,7 +103,20 @@ fn Draw.from_lines(plan: Plan, all_lines: [Line]) -> Draw {
   }
 
   offers = List.filled_by(plan.prizes.size, id => offer_for(plan, results, id))
-  Draw { plan, results, offers }
+  Draw { plan, date, results, offers }
+}
+
+fn read_date_line(all_lines: [Line]) -> Date? {
+  claim if succeeds { gives_date(all_lines, result) }
+  claim every date: Date? {
+    if gives_date(all_lines, date) { succeeds }
+  }
+
+  line = try only_line(all_lines, "date")
+  [word] = line.arguments else fail line.mistake("expected 'date YYYY-MM-DD'")
+  date = read_date(word)
+    else fail line.mistake("expected a real day from 2000-01-01 to 9999-12-31, not '{word}'")
+  date
 }
 
 fn read_drawn(line: Line, format: Format) -> Drawn {

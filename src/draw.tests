@@ -40,3 +40,22 @@ test "a bad draw is refused" {
   expect refusal("digits 1\ndrawn n\nprize p 1 full of n\nend", "n 1 series 1")
     == "1: the plan has no series"
 }
+
+test "a draw may give its date, on any line" {
+  plan = Plan.compile(with_series)
+  expect Draw.read(plan, "main 04721 series 17\nextra 00009\nend").date is none
+
+  dated = Draw.read(plan, "main 04721 series 17\ndate 2027-01-04\nextra 00009\nend")
+  expect dated.date is some(date) and "{date}" == "2027-01-04"
+}
+
+test "a bad date is refused" {
+  for (dates, message) in [
+    ("date 2027-04-31", "1: expected a real day from 2000-01-01 to 9999-12-31, not '2027-04-31'"),
+    ("date", "1: expected 'date YYYY-MM-DD'"),
+    ("date 2027 01 04", "1: expected 'date YYYY-MM-DD'"),
+    ("date 2027-01-04\ndate 2027-01-04", "2: 'date' is given twice"),
+  ] {
+    expect refusal(with_series, "{dates}\nmain 04721 series 17\nextra 00009") == message
+  }
+}

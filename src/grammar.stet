@@ -64,6 +64,7 @@ pub spec fn gives_extractions(all_lines: [Line], names: [Text]) -> Bool {
     })
     and names.size >= 1
     and not names.has("end")
+    and not names.has("date")
     and every j in 0..names.size {
       every i in 0..j { names[i] != names[j] }
     }

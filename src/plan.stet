@@ -129,6 +129,7 @@ fn read_extractions(all_lines: [Line]) -> List<Text> {
   line = only_line(all_lines, "drawn") else fail missing_line("drawn")
   if line.arguments.is_empty() { fail line.mistake("expected 'drawn NAME...'") }
   if line.arguments.has("end") { fail line.mistake("a drawn number can't be named 'end'") }
+  if line.arguments.has("date") { fail line.mistake("a drawn number can't be named 'date'") }
   for at, name in line.arguments {
     if line.arguments[..at].has(name) { fail line.mistake("'{name}' is drawn twice") }
   }

@@ -98,6 +98,7 @@ test "a bad header is refused" {
   expect refusal("digits 13") == "1: expected a number from 1 to 12, not '13'"
   expect refusal("digits 5\nseries 0") == "2: expected a number from 1 to 999999, not '0'"
   expect refusal("digits 5\ndrawn") == "2: expected 'drawn NAME...'"
+  expect refusal("digits 5\ndrawn a date") == "2: a drawn number can't be named 'date'"
   expect refusal("digits 5\ndrawn a b a") == "2: 'a' is drawn twice"
   expect refusal("cifras 5")
     == "1: expected digits, series, drawn, prize, combine, limit or expires, not 'cifras'"

@@ -73,6 +73,13 @@ test "a draw is refused even if the cut makes an end line out of a longer name" 
   expect read_draw(plan, start) fails Mistake { line: 0, message: "there's no 'ending' line" }
 }
 
+test "a cut that makes an end line can't cost a draw just its date" {
+  plan = compile_plan(coupon_plan.replace("extra", "ending"))
+  text = "main 04721 series 17\nending 88311\ndate 2027-01-04\nend"
+  expect read_draw(plan, text) succeeds
+  for size in 0..text.size { expect read_draw(plan, text[..size]) fails Mistake { .. } }
+}
+
 test "wherever a plan is cut, what's left is refused or is the same plan" (game: Game) {
   set_time_limit(120s)
   text = game.plan_text()
