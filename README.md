@@ -9,7 +9,7 @@ cc -O2 -iquote out hosts/c/vendor.c out/lottery_rt.c out/liblottery.a -pthread -
 ```console
 $ out/vendor examples/coupon.plan examples/coupon.draw 55521 3
 say: Seis euros. Por las dos últimas cifras.
-pay: 600 cents
+won: 600 cents
 $ out/vendor examples/coupon.plan examples/coupon.draw 4721 17
 say: Número no válido. Debe tener cinco cifras.
 $ out/vendor --range examples/coupon.plan examples/coupon.draw 55500-55599 1-2
@@ -73,7 +73,7 @@ These hold for every input, and are claimed on the calls in [lottery.stet](lotte
 **Tickets.**
 - A ticket is paid only for prizes that it matches, and once for each. Leading zeros count as digits, and neighbors wrap around only under that rule.
 - Prizes are paid together only if they combine. A prize is lost only to one that doesn't combine with it and is worth more, or is worth the same and is written earlier. So a ticket never gets less than any one prize that it matches.
-- The awards are exactly those prizes, the best first, each with its name and amount from the plan. They add up to the amount to pay.
+- The awards are exactly those prizes, the best first, each with its name and amount from the plan. They add up to the amount that was won.
 
 **Ranges.**
 - A range's total is the sum of its tickets, to the cent. Its counts of tickets and winners are exact.

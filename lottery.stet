@@ -120,7 +120,8 @@ pub proof fn cutting_never_changes_a_draw(plan: Plan, text: [u8], size: Size) {
   }
 }
 
-// Works out what a ticket won. Pass its number as it's printed, with any leading zeros.
+// Works out what a ticket won, whatever the limit or date. Pass its number as it's printed, with
+// any leading zeros.
 export fn check_ticket(draw: Draw, number: [u8], series: Int) -> Winnings fails Refusal {
   spec format = draw.plan.format
   spec owed = draw.cents_for(value_of_digits(number, 10), series)

@@ -36,8 +36,8 @@ expect() {
 }
 
 plan=examples/coupon.plan draw=examples/coupon.draw
-expect 0 'say: Treinta y cinco mil euros. Por el número completo.\npay: 3500000 cents' 04721 18
-expect 0 'say: Cero euros. Sin premio.\npay: 0 cents' 55555 017
+expect 0 'say: Treinta y cinco mil euros. Por el número completo.\nwon: 3500000 cents' 04721 18
+expect 0 'say: Cero euros. Sin premio.\nwon: 0 cents' 55555 017
 expect 1 'say: Número no válido. Debe tener cinco cifras.' 4721 17
 expect 1 'say: Número no válido. Solo puede tener cifras.' "$(printf '047\3771')" 17
 expect 1 'say: Serie no válida. Van de la uno a la cincuenta y cinco.' 04721
@@ -117,7 +117,7 @@ expect 2 "$plan:3: expected a number from 1 to 3, not '4'" 007
 printf 'digits 3\ndrawn n\nprize p 1 last 2 of n\nend\n' > "$plan"
 expect 2 "$draw: there's no 'n' line" 007
 printf 'n 907\nend\n' > "$draw"
-expect 0 'say: Un euro. Por las dos últimas cifras.\npay: 100 cents' 007
+expect 0 'say: Un euro. Por las dos últimas cifras.\nwon: 100 cents' 007
 expect 0 'say: Diez euros en total. Mil cupones, diez con premio.\ntotal: 1000 cents' \
   --range 000-999
 expect_bad_series 'Este sorteo no tiene series.' 007

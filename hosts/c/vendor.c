@@ -1,5 +1,5 @@
 // A small stand-in for the vendor's program. It takes a scan from its arguments, and prints what
-// the real one would speak and pay.
+// the real one would speak, and the amount.
 #include "lottery.h"
 
 #include <ctype.h>
@@ -95,7 +95,7 @@ static int check_ticket(const lottery_Draw *draw, const char *number, const char
   if (won.kind == lottery_WinningsOrRefusal_failed) return refuse(&won.failed);
 
   speak(won.ok.speech);
-  printf("pay: %" PRId64 " cents\n", won.ok.cents);
+  printf("won: %" PRId64 " cents\n", won.ok.cents);
   lottery_drop_Winnings(&won.ok);
   return ANSWERED;
 }
