@@ -1,0 +1,118 @@
+// Judges the tickets that a customer brings, each by its own day's draw.
+
+import time
+
+import ./dates { Date, read_date }
+import ./draw { Draw }
+import ./payout { Cents, total_cents }
+import ./plan { Plan }
+import ./tickets { Refusal }
+
+// A ticket as it was scanned. The date is written as 2027-01-04, and the number as it's printed.
+pub data Scan { date: [u8], number: [u8], series: Int }
+
+// A scan gets the first of these that fits.
+pub type Outcome =
+  // An earlier scan has the same date, number and series.
+  | repeated
+  | no_prize
+  | expired
+  // Its prizes together exceed the limit, so none of it is handed over.
+  | bank
+  | pay
+
+pub data Verdict {
+  outcome: Outcome,
+  // What the ticket won, whether or not it's handed over. This is 0 if the scan is repeated.
+  cents: Cents,
+}
+
+// Why a scan can't be judged. It gets the first of these that fits.
+pub type Fault =
+  | bad_date
+  | after_today
+  | no_draw
+  // It holds the refusal that checking the ticket gives.
+  | bad_ticket(Refusal)
+
+pub data BadScan {
+  // Scans count from 1.
+  position: Size,
+  fault: Fault,
+}
+
+// Why a whole settlement is refused. It gets the first of these that fits.
+pub type SettlementRefusal =
+  | bad_today
+  // A draw has no date, or two share one.
+  | bad_draws
+  | no_scans
+  // It holds the earliest.
+  | bad_scan(BadScan)
+  // The amount to hand over is more cents than 64 bits can hold.
+  | too_large
+
+// Returns a verdict for each scan, in order.
+pub fn judge_all(today: Date, draws: [Draw], scans: [Scan]) -> List<Verdict>
+    fails SettlementRefusal {
+  positions = positions_by_date(draws) else fail :bad_draws
+  if scans.is_empty() { fail :no_scans }
+
+  // A date and a number each have only one spelling, so scans of the same ticket are equal.
+  var seen = Set<Scan>(), verdicts = List<Verdict>()
+  for at, scan in scans {
+    verdict = judge(today, draws, positions, scan) catch fault {
+      fail :bad_scan(BadScan { position: at + 1, fault })
+    }
+
+    verdicts.push(if seen.add(scan) { verdict } else { Verdict { outcome: :repeated, cents: 0 } })
+  }
+
+  verdicts
+}
+
+// Returns none if a draw has no date, or two share one.
+fn positions_by_date(draws: [Draw]) -> Map<Date, Size>? {
+  var positions = Map<Date, Size>()
+  for at, draw in draws {
+    date = try draw.date
+    if positions.has(date) { return none }
+    positions[date] = at
+  }
+
+  positions
+}
+
+// Judges a scan as if it were the only one.
+fn judge(today: Date, draws: [Draw], positions: Map<Date, Size>, scan: Scan) -> Verdict
+    fails Fault {
+  date = read_date(scan.date) else fail :bad_date
+  age = time.days_between(date, today)
+  if age < 0 { fail :after_today }
+
+  draw = draws[positions.get(date) else fail :no_draw]
+  ticket = draw.plan.format.read_ticket(scan.number, scan.series) catch why {
+    fail :bad_ticket(why)
+  }
+
+  cents = total_cents(draw.paid_to(ticket)) else fail :bad_ticket(:too_large)
+  Verdict { outcome: outcome_of(draw.plan, age, cents), cents }
+}
+
+// The age is the count of days since the draw.
+fn outcome_of(plan: Plan, age: Int, cents: Cents) -> Outcome {
+  if cents == 0 { return :no_prize }
+  if plan.expires is some(days) and age > days { return :expired }
+  if plan.limit is some(limit) and cents > limit { return :bank }
+  :pay
+}
+
+// Returns none if the sum doesn't fit in an Int.
+pub fn cents_to_pay(verdicts: [Verdict]) -> Cents? {
+  var total: Cents = 0
+  for verdict in verdicts {
+    if verdict.outcome == :pay { total = try total.checked_add(verdict.cents) }
+  }
+
+  total
+}
