@@ -7,12 +7,13 @@ must not panic
 
 import ./src/blocks { Block, sum_over }
 import ./src/counting
-import ./src/dates { Date }
+import ./src/dates { Date, read_date }
 import ./src/draw { Draw, Drawn, are_complete, are_written_in, every_line_is_needed, gives_date }
 import ./src/grammar
 import ./src/lines { Mistake, read_lines }
 import ./src/payout { Cents, total_cents }
 import ./src/plan { Plan }
+import ./src/scans { Scan, SettlementRefusal, Verdict, cents_to_pay, judge_all }
 import ./src/speech
 import ./src/tickets { Refusal }
 
@@ -39,6 +40,15 @@ pub data Total {
   tickets: Int,
   // How many of the tickets won something.
   winners: Int,
+  // What to read aloud, in Spanish and UTF-8.
+  speech: Text,
+}
+
+pub data Settlement {
+  // What to hand over.
+  cents: Cents,
+  // There's one for each scan, in the same order.
+  verdicts: List<Verdict>,
   // What to read aloud, in Spanish and UTF-8.
   speech: Text,
 }
@@ -256,5 +266,19 @@ export fn total_range(draw: Draw, range: TicketRange) -> Total fails Refusal {
   }
 }
 
+// Works out what to hand over for a customer's tickets. Each draw needs a date of its own, and they
+// may have different plans. Write today's date as 2027-01-04.
+export fn settle(today: [u8], draws: [Draw], scans: [Scan]) -> Settlement fails SettlementRefusal {
+  date = read_date(today) else fail :bad_today
+  verdicts = judge_all(date, draws, scans)
+  cents = cents_to_pay(verdicts) else fail :too_large
+  Settlement { cents, verdicts, speech: speech.settlement(cents, verdicts) }
+}
+
 // Returns what to read aloud for a refusal, in Spanish and UTF-8.
 export fn refusal_speech(refusal: Refusal) -> Text { speech.refusal(refusal) }
+
+// Returns what to read aloud for a refused settlement, in Spanish and UTF-8.
+export fn settlement_refusal_speech(refusal: SettlementRefusal) -> Text {
+  speech.settlement_refusal(refusal)
+}

@@ -2,6 +2,7 @@
 
 import ./payout { Cents }
 import ./plan { Prize }
+import ./scans { Fault, SettlementRefusal, Verdict }
 import ./spanish { Count, euros }
 import ./tickets { Refusal, no_series }
 
@@ -30,9 +31,27 @@ pub fn ticket(cents: Cents, paid: [Prize]) -> Text {
 pub fn range(cents: Cents, winners: Count, tickets: Count) -> Text {
   claim opens_with_amount(result, amount(cents))
 
-  checked = capitalized(spanish.counted(tickets, "cupón", "cupones"))
   won: Text = if winners == 0 { "ninguno" } else { spanish.number(winners) }
-  amount(cents) + " en total. {checked}, {won} con premio."
+  amount(cents) + " en total. {count_of_tickets(tickets)}, {won} con premio."
+}
+
+// Gives the amount to hand over, and then the tickets. Those for the bank come first, so that no
+// big winner walks away.
+pub fn settlement(cents: Cents, verdicts: [Verdict]) -> Text {
+  var for_bank = "", others = ""
+  for at, verdict in verdicts {
+    match verdict.outcome {
+      :bank => for_bank.add(" {scan_name(at + 1)}: se cobra en el banco, {euros(verdict.cents)}.")
+      :repeated => others.add(" {scan_name(at + 1)}: repetido.")
+      :expired => others.add(" {scan_name(at + 1)}: premio caducado.")
+      :pay => others.add(" {scan_name(at + 1)}: pagar {euros(verdict.cents)}.")
+      :no_prize => {}
+    }
+  }
+
+  losers = verdicts.count(verdict => verdict.outcome == :no_prize)
+  if losers > 0 { others.add(" {count_of_tickets(losers)} sin premio.") }
+  amount(cents) + " a pagar." + for_bank + others
 }
 
 // No refusal begins with an amount, so none can be mistaken for an answer.
@@ -46,6 +65,31 @@ pub fn refusal(why: Refusal) -> Text {
     :backward_range => "Rango no válido. Debe ir de menor a mayor."
     :too_large => "El importe es demasiado grande para calcularlo."
   }
+}
+
+pub fn settlement_refusal(why: SettlementRefusal) -> Text {
+  match why {
+    :bad_today => "Fecha de hoy no válida."
+    :bad_draws => "Sorteos no válidos. Cada uno debe tener su propia fecha."
+    :no_scans => "No hay cupones."
+    :bad_scan(bad) => "{scan_name(bad.position)}. {scan_fault(bad.fault)}"
+    :too_large => refusal(:too_large)
+  }
+}
+
+fn scan_fault(fault: Fault) -> Text {
+  match fault {
+    :bad_date => "Fecha no válida."
+    :after_today => "Su fecha es posterior a hoy."
+    :no_draw => "No hay sorteo de esa fecha."
+    :bad_ticket(why) => refusal(why)
+  }
+}
+
+fn scan_name(position: Count) -> Text { "Cupón {spanish.number(position)}" }
+
+fn count_of_tickets(count: Count) -> Text {
+  capitalized(spanish.counted(count, "cupón", "cupones"))
 }
 
 fn reason(prize: Prize) -> Text {

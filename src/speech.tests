@@ -34,3 +34,10 @@ test "an answer has only words and full stops" (cents: Cents, paid: List<Prize>)
     expect letter is 'a'..='z' | 'A'..='Z' | 'é' | 'ó' | 'ú' | ' ' | '.'
   }
 }
+
+test "a position stands alone, and a count goes before its noun" {
+  losers = List.filled(20, Verdict { outcome: :no_prize, cents: 0 })
+  paid = Verdict { outcome: :pay, cents: 2100 }
+  expect settlement(2100, losers + [paid, losers[0]])
+    == "Veintiún euros a pagar. Cupón veintiuno: pagar veintiún euros. Veintiún cupones sin premio."
+}

@@ -1,0 +1,4 @@
+date 2027-01-04
+main 04721 series 17
+extra 88311
+end

@@ -1,0 +1,4 @@
+date 2027-01-05
+main 55555 series 2
+extra 00000
+end

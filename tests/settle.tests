@@ -1,0 +1,174 @@
+// Settles customers' tickets under the example plan, which has `limit 250` and `expires 30`.
+
+import /lottery {
+  Settlement, TicketRange, check_ticket, compile_plan, read_draw, settle, settlement_refusal_speech,
+  total_range,
+}
+import /src/draw { Draw }
+import /src/lines { Mistake }
+import /src/scans { BadScan, Scan }
+
+const plan: Str = embed "../examples/week/coupon.plan"
+const monday: Str = embed "../examples/week/monday.draw"
+const tuesday: Str = embed "../examples/week/tuesday.draw"
+const friday = "2027-01-08"
+
+fn draw_of(plan_text: Str, results: Str) -> Draw { read_draw(compile_plan(plan_text), results) }
+
+fn both_draws() -> List<Draw> { [draw_of(plan, monday), draw_of(plan, tuesday)] }
+
+fn mon(number: Str, series: Int) -> Scan { Scan { date: "2027-01-04", number, series } }
+
+fn tue(number: Str, series: Int) -> Scan { Scan { date: "2027-01-05", number, series } }
+
+fn won(settled: Settlement) -> List<Int> { settled.verdicts.map(verdict => verdict.cents) }
+
+fn refusal(today: Str, draws: [Draw], scans: [Scan]) -> Text {
+  _ = settle(today, draws, scans) catch why { return settlement_refusal_speech(why) }
+  "settled"
+}
+
+test "tickets of different days are added up" {
+  scans = [mon("55521", 3), mon("55555", 3), tue("55521", 3), tue("12345", 1)]
+  settled = settle(friday, both_draws(), scans)
+  expect settled.cents == 1350 and won(settled) == [600, 0, 600, 150]
+  expect settled.speech
+    == "Trece euros con cincuenta céntimos a pagar. Cupón uno: pagar seis euros. "
+      + "Cupón tres: pagar seis euros. Cupón cuatro: pagar un euro con cincuenta céntimos. "
+      + "Un cupón sin premio."
+}
+
+test "a repeated ticket is paid once, and one for the bank is spoken first" {
+  scans = [mon("14721", 3), mon("14721", 3), mon("04720", 1), mon("14721", 4), mon("04720", 1)]
+  settled = settle(friday, both_draws(), scans)
+  expect settled.cents == 50_000 and won(settled) == [25_000, 0, 50_000, 25_000, 0]
+  expect settled.verdicts.map(verdict => verdict.outcome)
+    == [:pay, :repeated, :bank, :pay, :repeated]
+  expect settled.speech
+    == "Quinientos euros a pagar. Cupón tres: se cobra en el banco, quinientos euros. "
+      + "Cupón uno: pagar doscientos cincuenta euros. Cupón dos: repetido. "
+      + "Cupón cuatro: pagar doscientos cincuenta euros. Cupón cinco: repetido."
+}
+
+test "none of a ticket that's over the limit is handed over" {
+  top = [mon("04721", 17)]
+  settled = settle(friday, both_draws(), top)
+  expect settled.cents == 0
+  expect settled.speech
+    == "Cero euros a pagar. Cupón uno: se cobra en el banco, quinientos treinta y cinco mil euros."
+  expect settle(friday, [draw_of(plan.replace("limit 250", ""), monday)], top).cents == 53_500_000
+}
+
+test "the limit is on a ticket's prizes together" {
+  draw = draw_of(plan.replace("limit 250", "limit 11,99"), monday)
+  settled = settle(friday, [draw], [mon("04021", 1)])
+  expect settled.cents == 0 and won(settled) == [1200] and settled.verdicts[0].outcome == :bank
+}
+
+test "checking a ticket or a range gives what was won, whatever the limit or date" {
+  draw = draw_of(
+    plan.replace("limit 250", each("limit 250", "")),
+    monday.replace("date 2027-01-04", each("date 2027-01-04", "date 2000-01-01", "")),
+  )
+
+  expect check_ticket(draw, "04721", 17).cents == 53_500_000
+  range = TicketRange {
+    first_number: "00000",
+    last_number: "99999",
+    first_series: 1,
+    last_series: 55,
+  }
+
+  expect total_range(draw, range).cents == 489_351_000
+}
+
+test "a ticket can be cashed through the thirtieth day after its draw" {
+  scans = [mon("55521", 3), mon("04721", 17), tue("55521", 3), mon("55555", 3), mon("55556", 3)]
+  expect settle("2027-02-03", both_draws(), scans).cents == 1200
+
+  late = settle("2027-02-04", both_draws(), scans)
+  expect late.cents == 600 and won(late) == [600, 53_500_000, 600, 0, 0]
+  expect late.speech
+    == "Seis euros a pagar. Cupón uno: premio caducado. Cupón dos: premio caducado. "
+      + "Cupón tres: pagar seis euros. Dos cupones sin premio."
+}
+
+test "days are counted by the calendar, to its very end" {
+  for (date, today, is_paid) in [
+    ("2028-01-30", "2028-01-30", true),
+    ("2028-01-30", "2028-02-29", true),
+    ("2028-01-30", "2028-03-01", false),
+    ("2100-01-30", "2100-03-01", true),
+    ("9999-12-30", "9999-12-31", true),
+    ("2000-01-01", "9999-12-31", false),
+  ] {
+    draw = draw_of(plan, monday.replace("2027-01-04", date))
+    settled = settle(today, [draw], [Scan { date, number: "55521", series: 3 }])
+    expect settled.verdicts[0].outcome == if is_paid { :pay } else { :expired }
+  }
+}
+
+test "draws may have different plans, and come in any order" {
+  other = draw_of("digits 3\ndrawn n\nprize p 900 full of n\nend", "date 2026-01-06\nn 007\nend")
+  draws = [draw_of(plan, tuesday), other, draw_of(plan, monday)]
+  scans = [Scan { date: "2026-01-06", number: "007", series: 0 }, mon("04720", 1)]
+  settled = settle(friday, draws, scans)
+  expect settled.cents == 90_000
+  expect settled.speech
+    == "Novecientos euros a pagar. Cupón dos: se cobra en el banco, quinientos euros. "
+      + "Cupón uno: pagar novecientos euros."
+}
+
+test "a bad scan has the whole settlement refused" {
+  for (date, number, reason) in [
+    ("2027-01-04", "4721", "Número no válido. Debe tener cinco cifras."),
+    ("2027-02-29", "04721", "Fecha no válida."),
+    ("2027-1-4", "04721", "Fecha no válida."),
+    ("2027-01-09", "04721", "Su fecha es posterior a hoy."),
+    ("2027-01-08", "04721", "No hay sorteo de esa fecha."),
+  ] {
+    scans = [mon("55521", 3), Scan { date, number, series: 17 }]
+    expect settle(friday, both_draws(), scans) fails :bad_scan(BadScan { position: 2, .. })
+    expect refusal(friday, both_draws(), scans) == "Cupón dos. {reason}"
+  }
+}
+
+test "today's date is checked first, then the draws, and then that there are scans" {
+  expect refusal(friday, both_draws(), []) == "No hay cupones."
+
+  draws = both_draws() + [draw_of(plan, each(monday, monday.cut('\n').1 else ""))]
+  scans = [mon("55521", 3)][..each(0, 1)]
+  expect refusal(friday, draws, scans) == "Sorteos no válidos. Cada uno debe tener su propia fecha."
+  expect refusal("2100-02-29", draws, scans) == "Fecha de hoy no válida."
+}
+
+test "an amount that doesn't fit in 64 bits is refused, though a bad scan is named first" {
+  rich = """
+    digits 1
+    series 2
+    drawn n
+    prize huge 92233720368547758.07 full of n
+    prize cent 0.01 full of n with series
+    prize near 0.01 neighbors of n
+    combine all
+    end
+    """
+
+  draws = [draw_of(rich, "date 2027-01-04\nn 7 series 2\nend")]
+  too_large = "El importe es demasiado grande para calcularlo."
+  expect settle(friday, draws, [mon("7", 1), mon("7", 1)]).cents == Int.max_value()
+  expect refusal(friday, draws, [mon("7", 1), mon("8", 1)]) == too_large
+  expect refusal(friday, draws, [mon("7", 1), mon("8", 1), mon("7", 2)])
+    == "Cupón tres. {too_large}"
+}
+
+test "a bad limit, expiry or date is refused at its line" {
+  bad_limit = each("limit 0", "limit 1.000")
+  expect compile_plan(plan.replace("limit 250", bad_limit)) fails Mistake { line: 21, .. }
+
+  bad_expiry = each("expires 0", "expires 3651", "limit 250")
+  expect compile_plan(plan.replace("expires 30", bad_expiry)) fails Mistake { line: 22, .. }
+  expect compile_plan(plan.replace("extra", "date")) fails Mistake { line: 4, .. }
+  expect draw_of(plan, monday.replace("01-04", "04-31")) fails Mistake { line: 1, .. }
+  expect draw_of(plan, "date 2027-01-04\n{monday}") fails Mistake { line: 2, .. }
+}
