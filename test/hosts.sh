@@ -69,8 +69,10 @@ for number in '' -4721 04721- 047-21; do
 done
 expect 1 'say: Número no válido. Solo puede tener cifras.' --range 04720-04721-04722 17
 expect 1 'say: Número no válido. Solo puede tener cifras.' x x
-expect 2 'usage: vendor PLAN DRAW NUMBER [SERIES]
-       vendor --range PLAN DRAW NUMBER[-NUMBER] [SERIES[-SERIES]]'
+usage='usage: vendor PLAN DRAW NUMBER [SERIES]
+       vendor --range PLAN DRAW NUMBER[-NUMBER] [SERIES[-SERIES]]
+       vendor --settle TODAY PLAN DRAW [PLAN DRAW ...] < SCANS'
+expect 2 "$usage"
 
 # Only digits make a ticket. No other character means anything in a scan, wherever it falls.
 for code in 9 13 $(seq 32 47) $(seq 58 127); do
@@ -129,3 +131,77 @@ expect 0 "say: Novecientos noventa y nueve billones novecientos noventa y nueve 
 euros en total. Novecientos noventa y nueve mil novecientos noventa y nueve billones de cupones, \
 noventa y nueve mil novecientos noventa y nueve billones novecientos mil millones con premio.
 total: 99999900000000000 cents" --range 000000000000-999999999999 1-999999
+
+# Usage: expect_settled STATUS OUTPUT SCANS ARGUMENT...
+expect_settled() {
+  wanted=$(printf '%s %b' "$1" "$2") scans=$3
+  shift 3
+  status=0
+  output=$(printf %b "$scans" | "$work/vendor" --settle "$@" 2>&1) || status=$?
+  if [ "$status $output" != "$wanted" ]; then
+    printf 'vendor --settle %s\nscans: %s\nwanted: %s\ngot: %s\n' \
+      "$*" "$scans" "$wanted" "$status $output" >&2
+    exit 1
+  fi
+}
+
+monday='examples/week/coupon.plan examples/week/monday.draw'
+tuesday='examples/week/coupon.plan examples/week/tuesday.draw'
+week="2027-01-08 $monday $tuesday"
+expect_settled 0 "say: Trece euros con cincuenta céntimos a pagar. Cupón uno: pagar seis euros. \
+Cupón tres: pagar seis euros. Cupón cuatro: pagar un euro con cincuenta céntimos. \
+Un cupón sin premio.\npay: 1350 cents" \
+  '2027-01-04 55521 3\n2027-01-04 55555 3\n2027-01-05 55521 3\n2027-01-05 12345 1\n' $week
+
+# A blank line has no position, and no way of typing a scan makes it another ticket.
+expect_settled 0 "say: Seis euros a pagar. Cupón uno: pagar seis euros. Cupón dos: repetido. \
+Cupón tres: repetido.\npay: 600 cents" \
+  '\n2027-01-04 55521 3\r\n\r\n \t\n\t2027-01-04  55521\t003 \n2027-01-04 55521 3' $week
+
+# Usage: expect_bad_scan REASON LINE...
+expect_bad_scan() {
+  reason=$1
+  shift
+  for line; do
+    expect_settled 1 "say: Cupón dos. $reason" "2027-01-04 55521 3\n\n$line\nx\n" $week
+  done
+}
+
+expect_bad_scan 'Fecha no válida.' '2027-02-29 04721 17' '2027-1-4 04721 17' '04721 17' x \
+  '# 2027-01-04 04721 17' '\0000' '\00002027-01-04 04721 17' '2027-01-04\0377 04721 17'
+expect_bad_scan 'Su fecha es posterior a hoy.' '2027-01-09 04721 17'
+expect_bad_scan 'No hay sorteo de esa fecha.' '2027-01-08 04721 17'
+expect_bad_scan 'Número no válido. Debe tener cinco cifras.' '2027-01-04 4721 17' 2027-01-04 \
+  '2027-01-04 04 721 17' "2027-01-04 $(printf %020000d 4721) 17"
+expect_bad_scan 'Número no válido. Solo puede tener cifras.' '2027-01-04 04721\0000 17' \
+  '2027-01-04 04720-04721 17'
+expect_bad_scan 'Serie no válida. Van de la uno a la cincuenta y cinco.' '2027-01-04 04721' \
+  '2027-01-04 04721 1 7' '2027-01-04 04721 1\00007' '2027-01-04 04721 +17' \
+  '2027-01-04 55555 3\r2027-01-04 04721 17' '2027-01-04 04721 18446744073709551633'
+
+scan='2027-01-04 55521 3\n'
+bad_draws='say: Sorteos no válidos. Cada uno debe tener su propia fecha.'
+expect_settled 1 'say: No hay cupones.' '' $week
+expect_settled 1 'say: No hay cupones.' '\n \r\n' $week
+expect_settled 1 "$bad_draws" "$scan" $week $monday
+expect_settled 1 "$bad_draws" "$scan" $week examples/coupon.plan examples/coupon.draw
+expect_settled 1 'say: Fecha de hoy no válida.' "$scan" 2100-02-29 $monday
+expect_settled 2 "$usage" "$scan"
+expect_settled 2 "$usage" "$scan" 2027-01-08
+expect_settled 2 "$usage" "$scan" $week examples/coupon.plan
+printf %b "$scan" | expect_unheard --settle $week
+
+# Input that can't be read isn't taken for a customer with no tickets.
+status=0
+output=$("$work/vendor" --settle $week 2>&1 < "$work") || status=$?
+[ "$status $output" = '2 standard input: Is a directory' ]
+
+printf 'digits 3\ndrawn n\nprize p 900 full of n\nend\n' > "$plan"
+printf 'date 2026-01-06\nn 007\n' > "$draw"
+expect_settled 2 "$draw: $cut_short" "$scan" $week "$plan" "$draw"
+echo end >> "$draw"
+expect_settled 0 "say: Novecientos euros a pagar. Cupón dos: se cobra en el banco, quinientos \
+euros. Cupón uno: pagar novecientos euros.\npay: 90000 cents" \
+  '2026-01-06 007\n2027-01-04 04720 1\n' 2027-01-08 $tuesday "$plan" "$draw" $monday
+expect_settled 1 'say: Cupón uno. Serie no válida. Este sorteo no tiene series.' \
+  '2026-01-06 007 x\n' $week "$plan" "$draw"

@@ -1,5 +1,5 @@
-// A small stand-in for the vendor's program. It takes a scan from its arguments, and prints what
-// the real one would speak, and the amount.
+// A small stand-in for the vendor's program. It takes a scan from its arguments, or a customer's
+// scans from standard input, and prints what the real one would speak, and the amount.
 #include "lottery.h"
 
 #include <ctype.h>
@@ -14,6 +14,7 @@ enum { ANSWERED = 0, REFUSED = 1, BAD_SETUP = 2 };
 static _Noreturn void exit_with_usage(void) {
   fputs("usage: vendor PLAN DRAW NUMBER [SERIES]\n", stderr);
   fputs("       vendor --range PLAN DRAW NUMBER[-NUMBER] [SERIES[-SERIES]]\n", stderr);
+  fputs("       vendor --settle TODAY PLAN DRAW [PLAN DRAW ...] < SCANS\n", stderr);
   exit(BAD_SETUP);
 }
 
@@ -31,10 +32,7 @@ static _Noreturn void exit_with_mistake(const char *path, lottery_Mistake *mista
 }
 
 // The caller frees the data.
-static lottery_Bytes read_file(const char *path) {
-  FILE *file = fopen(path, "rb");
-  if (!file) exit_with_errno(path);
-
+static lottery_Bytes read_all(FILE *file, const char *path) {
   uint8_t *data = NULL;
   size_t size = 0;
   while (!feof(file)) {
@@ -44,8 +42,16 @@ static lottery_Bytes read_file(const char *path) {
     if (ferror(file)) exit_with_errno(path);
   }
 
-  fclose(file);
   return (lottery_Bytes){data, size};
+}
+
+static lottery_Bytes read_file(const char *path) {
+  FILE *file = fopen(path, "rb");
+  if (!file) exit_with_errno(path);
+
+  lottery_Bytes text = read_all(file, path);
+  fclose(file);
+  return text;
 }
 
 static lottery_Draw load_draw(const char *plan_path, const char *draw_path) {
@@ -83,8 +89,7 @@ static int64_t parse_series(const char *text) {
 // The library's text has no zero byte after it.
 static void speak(lottery_Text speech) { printf("say: %.*s\n", (int)speech.size, speech.data); }
 
-static int refuse(const lottery_Refusal *refusal) {
-  lottery_Text speech = lottery_refusal_speech(refusal);
+static int refuse(lottery_Text speech) {
   speak(speech);
   lottery_drop_Text(&speech);
   return REFUSED;
@@ -92,7 +97,9 @@ static int refuse(const lottery_Refusal *refusal) {
 
 static int check_ticket(const lottery_Draw *draw, const char *number, const char *series) {
   lottery_WinningsOrRefusal won = lottery_check_ticket(draw, bytes(number), parse_series(series));
-  if (won.kind == lottery_WinningsOrRefusal_failed) return refuse(&won.failed);
+  if (won.kind == lottery_WinningsOrRefusal_failed) {
+    return refuse(lottery_refusal_speech(&won.failed));
+  }
 
   speak(won.ok.speech);
   printf("won: %" PRId64 " cents\n", won.ok.cents);
@@ -117,7 +124,9 @@ static int total_range(const lottery_Draw *draw, char *numbers, char *series) {
     .last_series = parse_series(last_series),
   };
   lottery_TotalOrRefusal total = lottery_total_range(draw, &range);
-  if (total.kind == lottery_TotalOrRefusal_failed) return refuse(&total.failed);
+  if (total.kind == lottery_TotalOrRefusal_failed) {
+    return refuse(lottery_refusal_speech(&total.failed));
+  }
 
   speak(total.ok.speech);
   printf("total: %" PRId64 " cents\n", total.ok.cents);
@@ -125,7 +134,84 @@ static int total_range(const lottery_Draw *draw, char *numbers, char *series) {
   return ANSWERED;
 }
 
-int main(int argc, char **argv) {
+// Returns standard input as a string, which the caller frees. A zero byte would hide all that
+// follows it, so it becomes a character that no scan can have.
+static char *read_input(void) {
+  lottery_Bytes input = read_all(stdin, "standard input");
+  char *text = realloc((void *)input.data, input.size + 1);
+  if (!text) exit_with_errno("standard input");
+
+  for (size_t at = 0; at < input.size; at++) {
+    if (text[at] == '\0') text[at] = '?';
+  }
+
+  text[input.size] = '\0';
+  return text;
+}
+
+// Returns the first word, which is empty if there's none, and moves on to the next.
+static lottery_Bytes take_word(char **rest) {
+  char *word = *rest + strspn(*rest, " \t");
+  size_t size = strcspn(word, " \t");
+  *rest = word + size + strspn(word + size, " \t");
+  return (lottery_Bytes){(const uint8_t *)word, size};
+}
+
+// Each line that isn't blank is a scan, however garbled, so that the library names it. The scans
+// point into the text, and the caller frees their data.
+static lottery_ScanSlice split_scans(char *text) {
+  size_t lines = 1, count = 0;
+  for (const char *at = text; *at; at++) lines += *at == '\n';
+  lottery_Scan *scans = calloc(lines, sizeof *scans);
+  if (!scans) exit_with_errno("standard input");
+
+  for (char *line = strtok(text, "\n"); line; line = strtok(NULL, "\n")) {
+    char *end = line + strlen(line);
+    while (end > line && strchr(" \t\r", end[-1])) *--end = '\0';
+    if (!*line) continue;
+
+    // All that follows the number is taken for the series, so a stray word can't be overlooked.
+    lottery_Scan *scan = &scans[count++];
+    scan->date = take_word(&line);
+    scan->number = take_word(&line);
+    scan->series = parse_series(*line ? line : NULL);
+  }
+
+  return (lottery_ScanSlice){scans, count};
+}
+
+static int settle(const char *today, lottery_DrawSlice draws, lottery_ScanSlice scans) {
+  lottery_SettlementOrSettlementRefusal settled = lottery_settle(bytes(today), draws, scans);
+  if (settled.kind == lottery_SettlementOrSettlementRefusal_failed) {
+    return refuse(lottery_settlement_refusal_speech(&settled.failed));
+  }
+
+  speak(settled.ok.speech);
+  printf("pay: %" PRId64 " cents\n", settled.ok.cents);
+  lottery_drop_Settlement(&settled.ok);
+  return ANSWERED;
+}
+
+static int run_settlement(int argc, char **argv) {
+  if (argc < 5 || argc % 2 == 0) exit_with_usage();
+  char *today = argv[2], **paths = argv + 3;
+
+  size_t count = (size_t)(argc - 3) / 2;
+  lottery_Draw *draws = calloc(count, sizeof *draws);
+  if (!draws) exit_with_errno("draws");
+  for (size_t at = 0; at < count; at++) draws[at] = load_draw(paths[2 * at], paths[2 * at + 1]);
+
+  char *input = read_input();
+  lottery_ScanSlice scans = split_scans(input);
+  int status = settle(today, (lottery_DrawSlice){draws, count}, scans);
+  free((void *)scans.data);
+  free(input);
+  for (size_t at = 0; at < count; at++) lottery_drop_Draw(&draws[at]);
+  free(draws);
+  return status;
+}
+
+static int run_check(int argc, char **argv) {
   // The vendor asks for a range. If a dash in a scan could, a garbled ticket would be totaled.
   bool is_range = argc > 1 && strcmp(argv[1], "--range") == 0;
   if (is_range) {
@@ -139,6 +225,12 @@ int main(int argc, char **argv) {
   lottery_Draw draw = load_draw(argv[1], argv[2]);
   int status = is_range ? total_range(&draw, number, series) : check_ticket(&draw, number, series);
   lottery_drop_Draw(&draw);
+  return status;
+}
+
+int main(int argc, char **argv) {
+  bool is_settlement = argc > 1 && strcmp(argv[1], "--settle") == 0;
+  int status = is_settlement ? run_settlement(argc, argv) : run_check(argc, argv);
   if (fflush(stdout) != 0 || ferror(stdout)) exit_with_errno("standard output");
   return status;
 }
