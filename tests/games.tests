@@ -9,6 +9,16 @@ type LastSeries = Int where it is 0 | 1 | 3 | 55 | 999_999
 type Amount = Int where 1 <= it <= 999
 pub type Slot = Int where 0 <= it < 6
 
+// A date is a position in this list of days in a row.
+pub type Day = Int where 0 <= it < 8
+
+pub const calendar: [Str; 8] = [
+  "2028-02-25", "2028-02-26", "2028-02-27", "2028-02-28", "2028-02-29", "2028-03-01", "2028-03-02",
+  "2028-03-03",
+]
+
+type Expiry = Int where 1 <= it <= 5
+
 // The names are out of order, and some begin with another.
 pub const prize_names: [Str; 6] = ["z", "a", "año", "allí", "p1", "p10"]
 
@@ -47,7 +57,10 @@ pub data Game {
   last_series: LastSeries,
   prizes: [Prize; 6],
   combines: Combines,
+  limit: Amount?,
+  expires: Expiry?,
   results: Results,
+  day: Day?,
   // This chooses the order of the lines, their spacing and how amounts are spelled.
   style: u16,
 }
@@ -86,6 +99,8 @@ pub fn Game.plan_text(self) -> Text {
   drawn_names = List.filled_by(@results.size, at => "n{at + 1}")
   var others: List<Text> = ["digits {@digits}", "drawn {drawn_names.join(" ")}"]
   if @last_series > 0 { others.push("series {@last_series}") }
+  if @limit is some(cents) { others.push("limit {euros(cents, edit rng)}") }
+  if @expires is some(days) { others.push("expires {days}") }
   others.append(@combines.map(combine_line))
 
   // The prizes stay in their order, since that settles ties.
@@ -107,6 +122,7 @@ pub fn Game.draw_text(self) -> Text {
     lines.push(line)
   }
 
+  if @day is some(day) { lines.push("date {calendar[day]}") }
   rng.shuffle(edit lines)
   typed(lines, edit rng)
 }

@@ -1,9 +1,12 @@
 // Compares the library, on generated plans and draws, with a slow model that reads the digits as
 // they're printed and adds up a range one ticket at a time.
 
-import /lottery { TicketRange, check_ticket, compile_plan, read_draw, total_range }
+import random
+
+import /lottery { TicketRange, check_ticket, compile_plan, read_draw, settle, total_range }
 import /src/draw { Draw }
-import ./games { Game, Prize, Side, Slot, prize_names }
+import /src/scans { Outcome, Scan }
+import ./games { Day, Game, Prize, Side, Slot, calendar, prize_names }
 import ./listener { cents_heard, count_heard }
 
 type OneToThree = Int where 1 <= it <= 3
@@ -100,6 +103,11 @@ fn sentences(speech: Str) -> List<Text> {
 fn before(words: Str, ending: Str) -> Str {
   expect words.ends_with(ending)
   words.trim_suffix(ending)
+}
+
+fn after(words: Str, opening: Str) -> Str {
+  expect words.starts_with(opening)
+  words.trim_prefix(opening)
 }
 
 fn listen_to_ticket(speech: Str, won: [Prize]) {
@@ -211,5 +219,112 @@ test "in a lottery of any size, the ends and each miss by one digit agree" (game
       number = printed.to_int() else panic("a ticket's number is digits")
       _ = compare_ticket(game, draw, number, game.drawn_series(place))
     }
+  }
+}
+
+// A ticket in one of three games. There are few, so that it often wins and is often repeated.
+data Held { game: OneToThree, number: OneToThree, series: OneToThree }
+
+fn Held.number_in(self, game: Game) -> Int {
+  winner = game.drawn_number(1).to_int() else panic("a drawn number is digits")
+  (winner + [0, 1, 50][@number - 1]) % 10.pow(game.digits)
+}
+
+fn Held.series_in(self, game: Game) -> Int { min(@series, game.last_series) }
+
+fn day_of(game: Game) -> Day { game.day else panic("each game is dated") }
+
+fn outcomes_and_cents(today: Day, games: [Game], handful: [Held]) -> List<(Outcome, Int)> {
+  var seen = List<(Int, Int, Int)>(), verdicts = List<(Outcome, Int)>()
+  for held in handful {
+    game = games[held.game - 1]
+    (day, number, series) = (Int(day_of(game)), held.number_in(game), held.series_in(game))
+    won = prizes_won(game, number, series)
+    cents = won.sum(slot => Int(game.prize(slot).cents))
+    verdicts.push(
+      if seen.has((day, number, series)) {
+        (:repeated, 0)
+      } else if won.is_empty() {
+        (:no_prize, 0)
+      } else if game.expires is some(days) and day + days < today {
+        (:expired, cents)
+      } else if game.limit is some(limit) and limit < cents {
+        (:bank, cents)
+      } else {
+        (:pay, cents)
+      }
+    )
+
+    seen.push((day, number, series))
+  }
+
+  verdicts
+}
+
+fn listen_to_settlement(speech: Str, cents: Int, verdicts: [(Outcome, Int)]) {
+  heard = sentences(speech)
+  expect cents_heard(before(heard[0], " a pagar")) == cents
+
+  places = List.filled_by(verdicts.size, at => at)
+  named = places.filter(at => verdicts[at].0 == :bank)
+    + places.filter(at => verdicts[at].0 is :repeated | :expired | :pay)
+  for nth, at in named {
+    (name, rest) = heard[1 + nth].cut_text(": ")
+    expect count_heard(after(name, "cupón ")) == at + 1
+
+    (words, (outcome, won)) = (rest else "", verdicts[at])
+    match outcome {
+      :repeated => expect words == "repetido"
+      :expired => expect words == "premio caducado"
+      :bank => expect cents_heard(after(words, "se cobra en el banco, ")) == won
+      :pay => expect cents_heard(after(words, "pagar ")) == won
+      :no_prize => panic("a losing ticket isn't named")
+    }
+  }
+
+  losers = verdicts.size - named.size
+  expect heard.size == 1 + named.size + min(losers, 1)
+  if losers > 0 {
+    ending = if losers == 1 { " cupón sin premio" } else { " cupones sin premio" }
+    expect count_heard(before(heard[heard.size - 1], ending)) == losers
+  }
+}
+
+test "a settlement agrees with the model, and pays the same in another order" (
+  undated: [Game; 3],
+  first: Held,
+  others: List<Held>,
+  seed: u16,
+) {
+  set_time_limit(120s)
+  var rng = random.new(seed), days: List<Day> = [0, 1, 2, 3, 4, 5]
+  rng.shuffle(edit days)
+  games = List.filled_by(3, at => Game { ..undated[at], day: days[at] })
+  draws = games.map(draw_of)
+  handful = [first] + others
+  numbers =
+    handful.map(held => held.number_in(games[held.game - 1]).zero_pad(games[held.game - 1].digits))
+
+  var scans = List<Scan>()
+  for at, held in handful {
+    game = games[held.game - 1]
+    scans.push(Scan {
+      date: calendar[day_of(game)],
+      number: numbers[at],
+      series: held.series_in(game),
+    })
+  }
+
+  for today in max(days[0], max(days[1], days[2]))..calendar.size {
+    verdicts = outcomes_and_cents(today, games, handful)
+    cents = verdicts.filter(verdict => verdict.0 == :pay).sum(verdict => verdict.1)
+    settled = settle(calendar[today], draws, scans)
+    expect settled.cents == cents
+    expect settled.verdicts.map(verdict => (verdict.outcome, Int(verdict.cents))) == verdicts
+    listen_to_settlement(settled.speech, cents, verdicts)
+
+    var shuffled = copy scans
+    rng.shuffle(edit shuffled)
+    expect settle(calendar[today], draws.reversed(), shuffled).cents == cents
   }
 }
