@@ -73,6 +73,9 @@ pub fn judge_all(today: Date, draws: [Draw], scans: [Scan]) -> List<Verdict>
 
 // Returns none if a draw has no date, or two share one.
 fn positions_by_date(draws: [Draw]) -> Map<Date, Size>? {
+  claim (result is not none) == have_own_dates(draws)
+  claim if result is some(found) { are_positions_of(found, draws) }
+
   var positions = Map<Date, Size>()
   for at, draw in draws {
     date = try draw.date
@@ -83,9 +86,22 @@ fn positions_by_date(draws: [Draw]) -> Map<Date, Size>? {
   positions
 }
 
+spec fn are_positions_of(positions: Map<Date, Size>, draws: [Draw]) -> Bool {
+  (every date, at in positions { at < draws.size and draws[at].date == date })
+    and every at, draw in draws { draw.date is some(date) and positions.get(date) == at }
+}
+
+pub spec fn have_own_dates(draws: [Draw]) -> Bool {
+  every j in 0..draws.size {
+    draws[j].date is not none and every i in 0..j { draws[i].date != draws[j].date }
+  }
+}
+
 // Judges a scan as if it were the only one.
 fn judge(today: Date, draws: [Draw], positions: Map<Date, Size>, scan: Scan) -> Verdict
     fails Fault {
+  proved require are_positions_of(positions, draws)
+
   date = read_date(scan.date) else fail :bad_date
   age = time.days_between(date, today)
   if age < 0 { fail :after_today }
