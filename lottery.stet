@@ -14,6 +14,7 @@ import ./src/lines { Mistake, read_lines }
 import ./src/payout { Cents, total_cents }
 import ./src/plan { Plan }
 import ./src/scans { Scan, SettlementRefusal, Verdict, cents_to_pay, judge_all }
+import ./src/settling
 import ./src/speech
 import ./src/tickets { Refusal }
 
@@ -269,6 +270,35 @@ export fn total_range(draw: Draw, range: TicketRange) -> Total fails Refusal {
 // Works out what to hand over for a customer's tickets. Each draw needs a date of its own, and they
 // may have different plans. Write today's date as 2027-01-04.
 export fn settle(today: [u8], draws: [Draw], scans: [Scan]) -> Settlement fails SettlementRefusal {
+  // Each scan gets the first outcome that fits, by its own day's draw.
+  claim if succeeds {
+    read_date(today) is some(date) and settling.are_right(result.verdicts, date, draws, scans)
+  }
+
+  // The amount is the winnings of the different tickets that are unexpired and within their limits.
+  claim if succeeds {
+    read_date(today) is some(date) and result.cents == settling.cents_owed(date, draws, scans)
+  }
+
+  // Good scans are always settled, if the amount fits.
+  claim succeeds
+    == (read_date(today) is some(date)
+      and settling.have_own_dates(draws)
+      and scans.size > 0
+      and (every scan in scans { settling.is_good(scan, date, draws) })
+      and settling.cents_owed(date, draws, scans) <= Int.max_value())
+
+  // A refusal gives the first reason that fits.
+  claim if fails why { settling.is_first_reason(why, today, draws, scans) }
+
+  // The amount is spoken first, and the rest is worded from the same verdicts.
+  claim if succeeds {
+    result.speech.starts_with(speech.amount(result.cents) + " a pagar.")
+      and result.speech == speech.settlement(result.cents, result.verdicts)
+  }
+
+  claim terminates
+
   date = read_date(today) else fail :bad_today
   verdicts = judge_all(date, draws, scans)
   cents = cents_to_pay(verdicts) else fail :too_large

@@ -6,6 +6,7 @@ import ./dates { Date, read_date }
 import ./draw { Draw }
 import ./payout { Cents, total_cents }
 import ./plan { Plan }
+import ./settling
 import ./tickets { Refusal }
 
 // A ticket as it was scanned. The date is written as 2027-01-04, and the number as it's printed.
@@ -55,12 +56,35 @@ pub type SettlementRefusal =
 // Returns a verdict for each scan, in order.
 pub fn judge_all(today: Date, draws: [Draw], scans: [Scan]) -> List<Verdict>
     fails SettlementRefusal {
+  claim succeeds
+    == (settling.have_own_dates(draws)
+      and scans.size > 0
+      and every scan in scans { settling.is_good(scan, today, draws) })
+  claim if fails why {
+    if not settling.have_own_dates(draws) {
+      why is :bad_draws
+    } else if scans.size == 0 {
+      why is :no_scans
+    } else {
+      why is :bad_scan(bad) and settling.is_earliest(bad, today, draws, scans)
+    }
+  }
+
+  claim if succeeds { settling.are_right(result, today, draws, scans) }
+  claim if succeeds {
+    sum_to_pay(result) == settling.cents_owed(today, draws, scans)
+  }
+
   positions = positions_by_date(draws) else fail :bad_draws
   if scans.is_empty() { fail :no_scans }
 
   // A date and a number each have only one spelling, so scans of the same ticket are equal.
   var seen = Set<Scan>(), verdicts = List<Verdict>()
   for at, scan in scans {
+    invariant every other: Scan { seen.has(other) == scans[..at].has(other) }
+    invariant settling.are_right(verdicts, today, draws, scans[..at])
+    invariant sum_to_pay(verdicts) == settling.cents_owed(today, draws, scans[..at])
+
     verdict = judge(today, draws, positions, scan) catch fault {
       fail :bad_scan(BadScan { position: at + 1, fault })
     }
@@ -73,7 +97,7 @@ pub fn judge_all(today: Date, draws: [Draw], scans: [Scan]) -> List<Verdict>
 
 // Returns none if a draw has no date, or two share one.
 fn positions_by_date(draws: [Draw]) -> Map<Date, Size>? {
-  claim (result is not none) == have_own_dates(draws)
+  claim (result is not none) == settling.have_own_dates(draws)
   claim if result is some(found) { are_positions_of(found, draws) }
 
   var positions = Map<Date, Size>()
@@ -91,16 +115,17 @@ spec fn are_positions_of(positions: Map<Date, Size>, draws: [Draw]) -> Bool {
     and every at, draw in draws { draw.date is some(date) and positions.get(date) == at }
 }
 
-pub spec fn have_own_dates(draws: [Draw]) -> Bool {
-  every j in 0..draws.size {
-    draws[j].date is not none and every i in 0..j { draws[i].date != draws[j].date }
-  }
-}
-
 // Judges a scan as if it were the only one.
 fn judge(today: Date, draws: [Draw], positions: Map<Date, Size>, scan: Scan) -> Verdict
     fails Fault {
   proved require are_positions_of(positions, draws)
+  claim succeeds == settling.is_good(scan, today, draws)
+  claim if fails fault { settling.has_fault(scan, fault, today, draws) }
+  claim every draw in draws {
+    if succeeds and settling.is_for(scan, draw) { settling.fits(result, scan, today, draw) }
+  }
+
+  claim if succeeds { result.to_pay() == settling.owed_for(scan, today, draws) }
 
   date = read_date(scan.date) else fail :bad_date
   age = time.days_between(date, today)
@@ -123,8 +148,20 @@ fn outcome_of(plan: Plan, age: Int, cents: Cents) -> Outcome {
   :pay
 }
 
+spec fn Verdict.to_pay(self) -> Int {
+  if @outcome is :pay { @cents } else { 0 }
+}
+
+spec fn sum_to_pay(verdicts: [Verdict]) -> Int { verdicts.sum(verdict => verdict.to_pay()) }
+
 // Returns none if the sum doesn't fit in an Int.
 pub fn cents_to_pay(verdicts: [Verdict]) -> Cents? {
+  claim if result is some(cents) {
+    cents == sum_to_pay(verdicts)
+  } else {
+    sum_to_pay(verdicts) > Int.max_value()
+  }
+
   var total: Cents = 0
   for verdict in verdicts {
     if verdict.outcome == :pay { total = try total.checked_add(verdict.cents) }
