@@ -305,6 +305,84 @@ export fn settle(today: [u8], draws: [Draw], scans: [Scan]) -> Settlement fails 
   Settlement { cents, verdicts, speech: speech.settlement(cents, verdicts) }
 }
 
+// No order of the scans, and no scanning a ticket again, changes what's handed over or whether the
+// settlement is refused.
+pub proof fn order_never_changes_the_amount(
+  today: [u8],
+  draws: [Draw],
+  one: [Scan],
+  other: [Scan],
+) {
+  require every scan: Scan { one.has(scan) == other.has(scan) }
+
+  claim if settle(today, draws, one) returns settled {
+    settle(today, draws, other) returns again and again.cents == settled.cents
+  }
+
+  if read_date(today) is some(date) {
+    permutation_sum(
+      settling.different(one),
+      settling.different(other),
+      scan => settling.owed_for(scan, date, draws),
+    )
+  }
+}
+
+// A scan that isn't repeated wins what checking it in its day's draw gives. It's said to have no
+// prize only if that check succeeds and finds none, and it's refused just as that check is.
+pub proof fn settling_agrees_with_checking(
+  today: [u8],
+  draws: [Draw],
+  scans: [Scan],
+  at: Size,
+  day: Size,
+) {
+  require at < scans.size, day < draws.size, settling.is_for(scans[at], draws[day])
+
+  spec scan = scans[at]
+  spec draw = draws[day]
+  claim if settle(today, draws, scans) returns settled {
+    verdict = settled.verdicts[at]
+    check_ticket(draw, scan.number, scan.series) returns won
+      and (verdict.outcome is :repeated or verdict.cents == won.cents)
+      and if verdict.outcome is :no_prize { won.awards.size == 0 }
+  }
+
+  claim if settle(today, draws, scans) fails why
+      and why is :bad_scan(bad)
+      and bad.position == at + 1
+      and bad.fault is :bad_ticket(refusal) {
+    check_ticket(draw, scan.number, scan.series) fails same and same == refusal
+  }
+
+  if settle(today, draws, scans) returns settled
+      and read_date(today) is some(date)
+      and check_ticket(draw, scan.number, scan.series) returns won {
+    verdict = settled.verdicts[at]
+    prove won.cents == settling.cents_won(scan, draw)
+    prove verdict.outcome is :repeated or settling.fits(verdict, scan, date, draw)
+    prove every award in won.awards { award.cents >= 1 }
+    prove won.cents >= won.awards.size
+  }
+}
+
+// No second way of writing a date gets a ticket paid twice.
+pub proof fn no_ticket_is_paid_twice(
+  today: [u8],
+  draws: [Draw],
+  scans: [Scan],
+  first: Size,
+  second: Size,
+) {
+  require first < second < scans.size
+  require read_date(scans[first].date) == read_date(scans[second].date)
+  require scans[first].number == scans[second].number, scans[first].series == scans[second].series
+
+  claim if settle(today, draws, scans) returns settled {
+    settled.verdicts[second].outcome is :repeated
+  }
+}
+
 // Returns what to read aloud for a refusal, in Spanish and UTF-8.
 export fn refusal_speech(refusal: Refusal) -> Text { speech.refusal(refusal) }
 

@@ -39,7 +39,8 @@ pub type Plan {
   }
 
 pub spec fn Prize.fits(self, format: Format, extractions: Int) -> Bool {
-  @rule.fits(format.digits)
+  @cents >= 1
+    and @rule.fits(format.digits)
     and @extraction < extractions
     and if @needs_series { format.last_series >= 1 }
 }
