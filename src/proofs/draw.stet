@@ -45,10 +45,8 @@ pub proof fn every_line_is_needed(left: Draw, whole: Draw, kept: [Line], written
   require if kept.size < written.size { written[kept.size].keyword != "date" }
   claim kept == written
 
-  plan = whole.plan
   if kept.size < written.size {
     lost = written[kept.size].keyword
-    prove plan.extractions.has(lost)
 
     // What's kept gives that number too, so the whole would give it twice.
     prove written.count(line => line.keyword == lost) >= 2
