@@ -39,7 +39,8 @@ static double cpu_seconds(void) {
 static lottery_Verdict expected_verdict(int at, lottery_Scan scan) {
   if (at >= DIFFERENT) return (lottery_Verdict){.outcome = lottery_Outcome_repeated, .cents = 0};
 
-  lottery_WinningsOrRefusal won = lottery_check_ticket(&draws[at % DRAWS], scan.number, scan.series);
+  const lottery_Draw *draw = &draws[at % DRAWS];
+  lottery_WinningsOrRefusal won = lottery_check_ticket(draw, scan.number, scan.series);
   assert(won.kind == lottery_WinningsOrRefusal_ok);
   lottery_Verdict verdict = {.outcome = lottery_Outcome_pay, .cents = won.ok.cents};
   lottery_drop_Winnings(&won.ok);
