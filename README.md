@@ -1,5 +1,5 @@
 # Lottery prize plan checker
-A library for the C program that a blind lottery vendor uses. It compiles a prize plan, checks tickets against a draw, and returns a short answer in Spanish to read aloud, with the amount first. It also totals whole ranges of tickets by counting. Scanning, speech and payment stay in the C program.
+A library for the C program that a blind lottery vendor uses. It compiles a prize plan, checks tickets against a draw, and returns a short answer in Spanish to read aloud, with the amount first. It also totals whole ranges of tickets by counting, and settles a customer's handful of tickets, to say what to hand over. Scanning, speech and payment stay in the C program.
 
 ## Try it
 ```sh
@@ -15,7 +15,13 @@ say: Número no válido. Debe tener cinco cifras.
 $ out/vendor --range examples/coupon.plan examples/coupon.draw 55500-55599 1-2
 say: Treinta y nueve euros en total. Doscientos cupones, veinte con premio.
 total: 3900 cents
+$ cd examples/week
+$ printf '2027-01-04 55521 3\n2027-01-05 55555 1\n2027-01-04 55521 3\n' |
+>   ../../out/vendor --settle 2027-01-08 coupon.plan monday.draw coupon.plan tuesday.draw
+say: Seis euros a pagar. Cupón dos: se cobra en el banco, treinta y cinco mil euros. Cupón uno: pagar seis euros. Cupón tres: repetido.
+pay: 600 cents
 ```
+With `--settle`, each line of standard input is `DATE NUMBER [SERIES]`. Blank lines are skipped, and a garbled one is a bad scan.
 
 ## Calling it from C
 Include out/lottery.h. [hosts/c/vendor.c](hosts/c/vendor.c) shows every call.
@@ -26,7 +32,11 @@ Include out/lottery.h. [hosts/c/vendor.c](hosts/c/vendor.c) shows every call.
 | `lottery_read_draw(&plan, text)` | a `Draw` | a `Mistake` |
 | `lottery_check_ticket(&draw, number, series)` | `Winnings`: cents, awards and speech | a `Refusal` |
 | `lottery_total_range(&draw, &range)` | a `Total`: cents, tickets, winners and speech | a `Refusal` |
+| `lottery_settle(today, draws, scans)` | a `Settlement`: cents to hand over, a verdict for each scan, and speech | a `SettlementRefusal` |
 | `lottery_refusal_speech(&refusal)` | `Text` to read aloud | |
+| `lottery_settlement_refusal_speech(&refusal)` | `Text` to read aloud | |
+
+**Only a settlement says what to hand over.** Checking a ticket or a range gives what was won, whatever the limit or date.
 
 Let the vendor choose between a ticket and a range, and never infer it from a scan, since a range's total begins just as some tickets' answers do.
 
@@ -61,12 +71,34 @@ A draw has a line for each drawn number, as in [examples/coupon.draw](examples/c
 
 The time to total a range depends on the plan, and not on the range's size. All 5.5 million tickets of the example take under 2 ms, and 20 million tickets with 1,900 prizes take 35 ms. Many leading and final digit prizes on many drawn numbers are the slow case: with 12 digits, 480 prizes on 10 numbers take a second, and 4,400 on 100 numbers take over a minute.
 
+## Settling
+A settlement takes today's date, an array of draws, which may have different plans, and the scans in order. A scan has a date, a number and a series. Its verdict has the cents that it won, or 0 if it's repeated, and the first of these outcomes that fits, under its own draw's plan.
+
+| Outcome | When | Spoken as |
+|-|-|-|
+| `repeated` | An earlier scan has the same date, number and series. | Cupón dos: repetido. |
+| `no_prize` | It won nothing. | Dos cupones sin premio. |
+| `expired` | More days have passed since its draw than `expires` allows. | Cupón dos: premio caducado. |
+| `bank` | Its prizes together exceed `limit`, so none of it is handed over. | Cupón dos: se cobra en el banco, quinientos euros. |
+| `pay` | Otherwise. | Cupón dos: pagar seis euros. |
+
+The speech gives the amount to hand over, then the tickets for the bank, then the repeated, expired and paid ones in scan order, and last a count of those with no prize. **Nothing is remembered between settlements,** so a ticket that's brought back is paid again.
+
+The whole settlement is refused for the first of these:
+1. Today's date is bad.
+2. A draw has no date, or two share one.
+3. There are no scans.
+4. A scan is bad. The refusal has the earliest one's position, from 1, and the first fault that fits: its date is bad, is after today or has no draw, or checking that ticket refuses it.
+5. The amount to hand over is more cents than a signed 64-bit integer holds.
+
+Ten thousand scans over sixty draws take under 10 ms with the example plan, and half a second with a plan of 1,900 prizes.
+
 ## What's proved
 These hold for every input, and are claimed on the calls in [lottery.stet](lottery.stet).
 
 **Plans and draws.** [src/grammar.stet](src/grammar.stet) says what each line of a plan means.
-- A plan has just the digits, series, drawn numbers and prizes that its text gives, to the cent. Two prizes combine exactly when a `combine` line says so, whether by sides, as a group or through `all`.
-- A draw has just the numbers and series that its text gives.
+- A plan has just the digits, series, drawn numbers, prizes, limit and expiry that its text gives, to the cent. Two prizes combine exactly when a `combine` line says so, whether by sides, as a group or through `all`.
+- A draw has just the date, numbers and series that its text gives.
 - A plan or a draw is accepted exactly when it's well formed and within the limits above, which includes the rules for `end` and for `combine` lines. An amount has to fit in 64 bits. A line with a stray line break inside it isn't well formed, and finding those is only tested.
 - Wherever an accepted plan or draw is cut short, at any byte, what's left is refused, or is read as the very same plan or draw.
 
@@ -78,16 +110,22 @@ These hold for every input, and are claimed on the calls in [lottery.stet](lotte
 **Ranges.**
 - A range's total is the sum of its tickets, to the cent. Its counts of tickets and winners are exact.
 
+**Settlements.** [src/settling.stet](src/settling.stet) states the rules. Which days are real, and how many lie between two, comes from Stet's own calendar.
+- The amount to hand over is exactly the winnings of the different tickets that are unexpired and within their limits. It's the same in any order of the scans, however often each is repeated.
+- Each scan gets the first outcome that fits, by its own day's draw. Unless it's repeated, it wins just what checking it gives.
+- A scan's outcome is `no_prize` only if checking it succeeds and finds no prize.
+- A settlement is refused exactly in the five cases above, for the first that fits. It names the earliest bad scan and its first fault.
+
 **Answers and refusals.**
 - A ticket or a range is refused exactly when it doesn't exist, runs backward, or wins more cents than a signed 64-bit integer holds. The `Refusal` names something that's really wrong with it.
-- An answer's first sentence is the wording of the same amount that it returns. The rest is worded from the same prizes or counts. The wording itself is only tested.
-- No plan, draw, ticket or range causes a panic, such as an overflow or an index out of range, or needs more stack than the header asks for. Reading a plan or a draw, checking a ticket and totaling a range always end.
+- An answer's first sentence is the wording of the same amount that it returns. The rest is worded from the same prizes, counts or verdicts. The wording itself is only tested.
+- No plan, draw, ticket, range or settlement causes a panic, such as an overflow or an index out of range, or needs more stack than the header asks for. Reading a plan or a draw, checking a ticket, totaling a range and settling always end.
 
 ## What's only tested
-- The Spanish for amounts, counts, reasons and refusals, and that the sentences after the first give each prize or count its own words. [tests/model.tests](tests/model.tests) turns whole answers back into numbers, and compares them with a slow model on generated plans of every length. Nobody has listened to them through a speech engine.
+- The Spanish for amounts, counts, reasons and refusals, and that the sentences after the first give each prize, count or scan its own words, in the right order. [tests/model.tests](tests/model.tests) turns whole answers back into numbers, and compares them with a slow model on generated plans of every length. Nobody has listened to them through a speech engine.
 - Which line a `Mistake` names, and its message.
 - That a line break other than LF or CR LF can't hide a line.
-- That counting ends quickly, and that a plan with thousands of `combine` lines takes little time and memory.
-- The C caller, including how it reads a scan and splits a range, and threads that share a draw.
+- That counting and settling end quickly, and that a plan with thousands of `combine` lines takes little time and memory.
+- The C caller, including how it reads scans and splits a range, and threads that share draws.
 
-Running out of memory aborts the process, unless the call is inside `lottery_TRY`, and so does passing a malformed `Refusal`. Leave each call `lottery_stet_stack` bytes of stack.
+Running out of memory aborts the process, unless the call is inside `lottery_TRY`, and so does passing a malformed `Refusal` or `SettlementRefusal`. Leave each call `lottery_stet_stack` bytes of stack.
