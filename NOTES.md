@@ -11,9 +11,11 @@ None.
 5. The first thing that I hear is the amount. In a settlement, it's the amount that I have to hand over. For one ticket or a range, it's what was won, whatever the limit or date.
 6. A bad scan, plan or draw is refused with a reason. It's never taken for a losing ticket, and never crashes my terminal.
 7. Wherever an accepted plan or draw is cut short, at any byte, what's left is either refused or gives exactly the answers of the whole.
-8. In a settlement, I hand over exactly the winnings of the different tickets that are unexpired and within their limits, in whatever order I scan them.
+8. In a settlement, I hand over exactly the winnings of the different tickets that are unexpired and within their limits, in whatever order I scan them and however their dates are written.
 9. In a settlement, a ticket is judged only by its own day's draw, and wins just what checking it gives.
 10. A ticket that won, or couldn't be checked, is never reported as having no prize.
+11. A date that I key in is read day first, and is never taken for another day.
+12. A date that's incomplete or isn't a real day is refused aloud, and never guessed at.
 
 ## Other rules
 - "The most valuable one" is literal. A prize of 10 euros displaces two of 6 that would have combined.
@@ -32,6 +34,7 @@ None.
 - Of several mistakes in a file, a line that isn't UTF-8 or has a stray line break is reported first. Next comes a missing `end`, at line 0, or the first line with words after `end`. Mistakes in what the other lines say come last.
 - `combine a with` is refused for its empty side, and `combine x x` for its name if there's no prize `x`. Neither is told that a prize can't combine with itself.
 - Only a settlement looks at a draw's date. To check one ticket or a range, the C program has to choose the right day's draw.
+- A ticket that's scanned as `2027-01-04` and keyed in as `4/1/2027` is one ticket, so the later scan is repeated.
 - A settlement may be given a draw that's dated after today. Only a scan with that date is refused.
 - A ticket that wins more cents than 64 bits hold is a bad scan, even if it has expired or would go to the bank.
 - In the C caller's scans, spaces and tabs separate the words, and a line ends in LF, in CR LF or with the input. A blank line has no position. All that follows the number is taken for the series, so a fourth word is refused as a bad series.
