@@ -13,7 +13,7 @@ import ./src/grammar
 import ./src/lines { Mistake, read_lines }
 import ./src/payout { Cents, total_cents }
 import ./src/plan { Plan }
-import ./src/scans { Scan, SettlementRefusal, Verdict, cents_to_pay, judge_all }
+import ./src/scans { Coupon, Scan, SettlementRefusal, Verdict, cents_to_pay, judge_all }
 import ./src/settling
 import ./src/speech
 import ./src/tickets { Refusal }
@@ -285,7 +285,7 @@ export fn settle(today: [u8], draws: [Draw], scans: [Scan]) -> Settlement fails 
     == (read_date(today) is some(date)
       and settling.have_own_dates(draws)
       and scans.size > 0
-      and (every scan in scans { settling.is_good(scan, date, draws) })
+      and settling.are_good(scans, date, draws)
       and settling.cents_owed(date, draws, scans) <= Int.max_value())
 
   // A refusal gives the first reason that fits.
@@ -313,7 +313,9 @@ pub proof fn order_never_changes_the_amount(
   one: [Scan],
   other: [Scan],
 ) {
-  require every scan: Scan { one.has(scan) == other.has(scan) }
+  require every coupon: Coupon {
+    settling.coupons_of(one).has(coupon) == settling.coupons_of(other).has(coupon)
+  }
 
   claim if settle(today, draws, one) returns settled {
     settle(today, draws, other) returns again and again.cents == settled.cents
@@ -321,9 +323,9 @@ pub proof fn order_never_changes_the_amount(
 
   if read_date(today) is some(date) {
     permutation_sum(
-      settling.different(one),
-      settling.different(other),
-      scan => settling.owed_for(scan, date, draws),
+      settling.different(settling.coupons_of(one)),
+      settling.different(settling.coupons_of(other)),
+      coupon => settling.owed_for(coupon, date, draws),
     )
   }
 }
@@ -337,7 +339,9 @@ pub proof fn settling_agrees_with_checking(
   at: Size,
   day: Size,
 ) {
-  require at < scans.size, day < draws.size, settling.is_for(scans[at], draws[day])
+  require at < scans.size,
+    day < draws.size,
+    settling.is_for(settling.coupon_of(scans[at]), draws[day])
 
   spec scan = scans[at]
   spec draw = draws[day]
@@ -359,8 +363,9 @@ pub proof fn settling_agrees_with_checking(
       and read_date(today) is some(date)
       and check_ticket(draw, scan.number, scan.series) returns won {
     verdict = settled.verdicts[at]
-    prove won.cents == settling.cents_won(scan, draw)
-    prove verdict.outcome is :repeated or settling.fits(verdict, scan, date, draw)
+    coupon = settling.coupon_of(scan)
+    prove won.cents == settling.cents_won(coupon, draw)
+    prove verdict.outcome is :repeated or settling.fits(verdict, coupon, date, draw)
     prove every award in won.awards { award.cents >= 1 }
     prove won.cents >= won.awards.size
   }

@@ -12,6 +12,10 @@ import ./tickets { Refusal }
 // A ticket as it was scanned. The date is written as 2027-01-04, and the number as it's printed.
 pub data Scan { date: [u8], number: [u8], series: Int }
 
+// The ticket that a scan stands for, whose date is none if it can't be read. A number has only one
+// spelling, so scans of the same ticket give equal coupons.
+pub data Coupon { date: Date?, number: [u8], series: Int }
+
 // A scan gets the first of these that fits.
 pub type Outcome =
   // An earlier scan has the same date, number and series.
@@ -59,7 +63,7 @@ pub fn judge_all(today: Date, draws: [Draw], scans: [Scan]) -> List<Verdict>
   claim succeeds
     == (settling.have_own_dates(draws)
       and scans.size > 0
-      and every scan in scans { settling.is_good(scan, today, draws) })
+      and settling.are_good(scans, today, draws))
   claim if fails why {
     if not settling.have_own_dates(draws) {
       why is :bad_draws
@@ -78,18 +82,21 @@ pub fn judge_all(today: Date, draws: [Draw], scans: [Scan]) -> List<Verdict>
   positions = positions_by_date(draws) else fail :bad_draws
   if scans.is_empty() { fail :no_scans }
 
-  // A date and a number each have only one spelling, so scans of the same ticket are equal.
-  var seen = Set<Scan>(), verdicts = List<Verdict>()
+  var seen = Set<Coupon>(), verdicts = List<Verdict>()
   for at, scan in scans {
-    invariant every other: Scan { seen.has(other) == scans[..at].has(other) }
+    invariant every other: Coupon {
+      seen.has(other) == settling.coupons_of(scans[..at]).has(other)
+    }
+
     invariant settling.are_right(verdicts, today, draws, scans[..at])
     invariant sum_to_pay(verdicts) == settling.cents_owed(today, draws, scans[..at])
 
-    verdict = judge(today, draws, positions, scan) catch fault {
+    coupon = Coupon { date: read_date(scan.date), number: scan.number, series: scan.series }
+    verdict = judge(today, draws, positions, coupon) catch fault {
       fail :bad_scan(BadScan { position: at + 1, fault })
     }
 
-    verdicts.push(if seen.add(scan) { verdict } else { Verdict { outcome: :repeated, cents: 0 } })
+    verdicts.push(if seen.add(coupon) { verdict } else { Verdict { outcome: :repeated, cents: 0 } })
   }
 
   verdicts
@@ -115,24 +122,24 @@ spec fn are_positions_of(positions: Map<Date, Size>, draws: [Draw]) -> Bool {
     and every at, draw in draws { draw.date is some(date) and positions.get(date) == at }
 }
 
-// Judges a scan as if it were the only one.
-fn judge(today: Date, draws: [Draw], positions: Map<Date, Size>, scan: Scan) -> Verdict
+// Judges a coupon as if it were the only one.
+fn judge(today: Date, draws: [Draw], positions: Map<Date, Size>, coupon: Coupon) -> Verdict
     fails Fault {
   proved require are_positions_of(positions, draws)
-  claim succeeds == settling.is_good(scan, today, draws)
-  claim if fails fault { settling.has_fault(scan, fault, today, draws) }
+  claim succeeds == settling.is_good(coupon, today, draws)
+  claim if fails fault { settling.has_fault(coupon, fault, today, draws) }
   claim every draw in draws {
-    if succeeds and settling.is_for(scan, draw) { settling.fits(result, scan, today, draw) }
+    if succeeds and settling.is_for(coupon, draw) { settling.fits(result, coupon, today, draw) }
   }
 
-  claim if succeeds { result.to_pay() == settling.owed_for(scan, today, draws) }
+  claim if succeeds { result.to_pay() == settling.owed_for(coupon, today, draws) }
 
-  date = read_date(scan.date) else fail :bad_date
+  date = coupon.date else fail :bad_date
   age = time.days_between(date, today)
   if age < 0 { fail :after_today }
 
   draw = draws[positions.get(date) else fail :no_draw]
-  ticket = draw.plan.format.read_ticket(scan.number, scan.series) catch why {
+  ticket = draw.plan.format.read_ticket(coupon.number, coupon.series) catch why {
     fail :bad_ticket(why)
   }
 
