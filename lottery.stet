@@ -7,7 +7,7 @@ must not panic
 
 import ./src/blocks { Block, sum_over }
 import ./src/counting
-import ./src/dates { Date, read_date }
+import ./src/dates { Date, read_date, read_scan_date }
 import ./src/draw { Draw, Drawn, are_complete, are_written_in, every_line_is_needed, gives_date }
 import ./src/grammar
 import ./src/lines { Mistake, read_lines }
@@ -305,8 +305,8 @@ export fn settle(today: [u8], draws: [Draw], scans: [Scan]) -> Settlement fails 
   Settlement { cents, verdicts, speech: speech.settlement(cents, verdicts) }
 }
 
-// No order of the scans, and no scanning a ticket again, changes what's handed over or whether the
-// settlement is refused.
+// No order of the scans, no way of writing their dates, and no scanning a ticket again, changes
+// what's handed over or whether the settlement is refused.
 pub proof fn order_never_changes_the_amount(
   today: [u8],
   draws: [Draw],
@@ -380,7 +380,7 @@ pub proof fn no_ticket_is_paid_twice(
   second: Size,
 ) {
   require first < second < scans.size
-  require read_date(scans[first].date) == read_date(scans[second].date)
+  require read_scan_date(scans[first].date) == read_scan_date(scans[second].date)
   require scans[first].number == scans[second].number, scans[first].series == scans[second].series
 
   claim if settle(today, draws, scans) returns settled {

@@ -2,14 +2,15 @@
 
 import time
 
-import ./dates { Date, read_date }
+import ./dates { Date, read_scan_date }
 import ./draw { Draw }
 import ./payout { Cents, total_cents }
 import ./plan { Plan }
 import ./settling
 import ./tickets { Refusal }
 
-// A ticket as it was scanned. The date is written as 2027-01-04, and the number as it's printed.
+// A ticket as it was scanned or keyed in. The date is written as 2027-01-04, or day first as
+// 04/01/2027 or 4/1/2027, and the number as it's printed.
 pub data Scan { date: [u8], number: [u8], series: Int }
 
 // The ticket that a scan stands for, whose date is none if it can't be read. A number has only one
@@ -91,7 +92,7 @@ pub fn judge_all(today: Date, draws: [Draw], scans: [Scan]) -> List<Verdict>
     invariant settling.are_right(verdicts, today, draws, scans[..at])
     invariant sum_to_pay(verdicts) == settling.cents_owed(today, draws, scans[..at])
 
-    coupon = Coupon { date: read_date(scan.date), number: scan.number, series: scan.series }
+    coupon = Coupon { date: read_scan_date(scan.date), number: scan.number, series: scan.series }
     verdict = judge(today, draws, positions, coupon) catch fault {
       fail :bad_scan(BadScan { position: at + 1, fault })
     }

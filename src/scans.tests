@@ -1,3 +1,5 @@
+import ./dates { read_date }
+
 const prizes = "digits 1\nseries 2\ndrawn n\nprize p 6 full of n\n"
 
 fn plan_with(settings: Str) -> Plan { Plan.compile("{prizes}{settings}\nend") }

@@ -1,7 +1,7 @@
 // What a settlement has to give, as README.md describes it. Only claims use this. It's kept apart
 // from the code that judges scans, so that one slip can't change both.
 
-import ./dates { Date, read_date }
+import ./dates { Date, read_date, read_scan_date }
 import ./draw { Draw }
 import ./scans { BadScan, Coupon, Fault, Scan, SettlementRefusal, Verdict }
 
@@ -13,7 +13,7 @@ pub spec fn have_own_dates(draws: [Draw]) -> Bool {
 
 // Only the day counts, and not how it's written.
 pub spec fn coupon_of(scan: Scan) -> Coupon {
-  Coupon { date: read_date(scan.date), number: scan.number, series: scan.series }
+  Coupon { date: read_scan_date(scan.date), number: scan.number, series: scan.series }
 }
 
 pub spec fn coupons_of(scans: [Scan]) -> [Coupon] { scans.map(scan => coupon_of(scan)) }

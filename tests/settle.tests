@@ -21,6 +21,8 @@ fn mon(number: Str, series: Int) -> Scan { Scan { date: "2027-01-04", number, se
 
 fn tue(number: Str, series: Int) -> Scan { Scan { date: "2027-01-05", number, series } }
 
+fn keyed(date: Str, number: Str, series: Int) -> Scan { Scan { date, number, series } }
+
 fn won(settled: Settlement) -> List<Int> { settled.verdicts.map(verdict => verdict.cents) }
 
 fn refusal(today: Str, draws: [Draw], scans: [Scan]) -> Text {
@@ -171,4 +173,79 @@ test "a bad limit, expiry or date is refused at its line" {
   expect compile_plan(plan.replace("extra", "date")) fails Mistake { line: 4, .. }
   expect draw_of(plan, monday.replace("01-04", "04-31")) fails Mistake { line: 1, .. }
   expect draw_of(plan, "date 2027-01-04\n{monday}") fails Mistake { line: 2, .. }
+}
+
+test "a scan's date may be keyed in day first" {
+  date = each("04/01/2027", "4/1/2027", "04/1/2027", "4/01/2027")
+  settled = settle(friday, both_draws(), [keyed(date, "55521", 3)])
+  expect settled.cents == 600
+  expect settled.speech == "Seis euros a pagar. Cupón uno: pagar seis euros."
+}
+
+test "one settlement may have dates in both forms" {
+  scans = [
+    keyed("4/1/2027", "14721", 3),
+    tue("12345", 1),
+    keyed("5/1/2027", "55555", 1),
+    keyed("04/01/2027", "55556", 3),
+  ]
+
+  settled = settle(friday, both_draws(), scans)
+  expect settled.cents == 25_150 and won(settled) == [25_000, 150, 3_500_000, 0]
+  expect settled.speech
+    == "Doscientos cincuenta y un euros con cincuenta céntimos a pagar. "
+      + "Cupón tres: se cobra en el banco, treinta y cinco mil euros. "
+      + "Cupón uno: pagar doscientos cincuenta euros. "
+      + "Cupón dos: pagar un euro con cincuenta céntimos. Un cupón sin premio."
+}
+
+test "a ticket is paid once, however its date is written each time" {
+  dates = ["2027-01-04", "04/01/2027", "4/1/2027", "04/1/2027", "4/01/2027"]
+  scans = [keyed(dates[each(0..5)], "55521", 3), keyed(dates[each(0..5)], "55521", 3)]
+  settled = settle(friday, both_draws(), scans)
+  expect settled.cents == 600 and won(settled) == [600, 0]
+  expect settled.speech == "Seis euros a pagar. Cupón uno: pagar seis euros. Cupón dos: repetido."
+}
+
+test "a ticket that's keyed in expires on the same day" {
+  scans = [keyed("4/1/2027", "55521", 3)]
+  expect settle("2027-02-03", both_draws(), scans).cents == 600
+
+  late = settle("2027-02-04", both_draws(), scans)
+  expect late.cents == 0 and late.speech == "Cero euros a pagar. Cupón uno: premio caducado."
+}
+
+test "the first of April isn't taken for the fourth of January" {
+  draws = [draw_of(plan, monday), draw_of(plan, tuesday.replace("2027-01-05", "2027-04-01"))]
+  scans = [keyed("1/4/2027", "12345", 1), keyed("4/1/2027", "55521", 3)]
+  settled = settle("2027-04-02", draws, scans)
+  expect settled.cents == 150
+  expect settled.speech
+    == "Un euro con cincuenta céntimos a pagar. Cupón uno: pagar un euro con cincuenta céntimos. "
+      + "Cupón dos: premio caducado."
+}
+
+test "a date in neither form is refused aloud" {
+  for date in [
+    "29/2/2027", "12/31/2026", "0/1/2027", "31/12/1999", "5/1/27", "5/1", "005/1/2027", "5/1/2027/",
+    "+5/1/2027", "5-1-2027", "2027/01/05", "2027-1-5",
+  ] {
+    scans = [mon("55521", 3), keyed(date, "12345", 1)]
+    expect refusal(friday, both_draws(), scans) == "Cupón dos. Fecha no válida."
+  }
+}
+
+test "a ticket that's keyed in is refused for the same faults as one that's scanned" {
+  for (scan, reason) in [
+    (keyed("9/1/2027", "55521", 3), "Su fecha es posterior a hoy."),
+    (keyed("29/2/2024", "55521", 3), "No hay sorteo de esa fecha."),
+    (keyed("4/1/2027", "4721", 17), "Número no válido. Debe tener cinco cifras."),
+  ] {
+    expect refusal(friday, both_draws(), [scan]) == "Cupón uno. {reason}"
+  }
+}
+
+test "today's date and a draw's can't be written day first" {
+  expect refusal("08/01/2027", both_draws(), [mon("55521", 3)]) == "Fecha de hoy no válida."
+  expect draw_of(plan, monday.replace("2027-01-04", "04/01/2027")) fails Mistake { line: 1, .. }
 }
