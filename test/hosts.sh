@@ -159,6 +159,14 @@ expect_settled 0 "say: Seis euros a pagar. Cupón uno: pagar seis euros. Cupón 
 Cupón tres: repetido.\npay: 600 cents" \
   '\n2027-01-04 55521 3\r\n\r\n \t\n\t2027-01-04  55521\t003 \n2027-01-04 55521 3' $week
 
+# A date may be keyed in day first, and that doesn't make it another ticket.
+paid='say: Seis euros a pagar. Cupón uno: pagar seis euros.'
+for date in 04/01/2027 4/1/2027 04/1/2027 4/01/2027; do
+  expect_settled 0 "$paid\npay: 600 cents" "$date 55521 3\n" $week
+  expect_settled 0 "$paid Cupón dos: repetido.\npay: 600 cents" \
+    "2027-01-04 55521 3\n$date 55521 3\n" $week
+done
+
 # Usage: expect_bad_scan REASON LINE...
 expect_bad_scan() {
   reason=$1
@@ -170,8 +178,12 @@ expect_bad_scan() {
 
 expect_bad_scan 'Fecha no válida.' '2027-02-29 04721 17' '2027-1-4 04721 17' '04721 17' x \
   '# 2027-01-04 04721 17' '\0000' '\00002027-01-04 04721 17' '2027-01-04\0377 04721 17'
-expect_bad_scan 'Su fecha es posterior a hoy.' '2027-01-09 04721 17'
-expect_bad_scan 'No hay sorteo de esa fecha.' '2027-01-08 04721 17'
+for date in 29/2/2027 12/31/2026 0/1/2027 31/12/1999 5/1/27 5/1 005/1/2027 5/1/2027/ +5/1/2027 \
+  5-1-2027 2027/01/05 2027-1-5 '5/1/ 2027' '5 /1/2027' '1 5/1/2027' '5/1/2027\0000'; do
+  expect_bad_scan 'Fecha no válida.' "$date 12345 1"
+done
+expect_bad_scan 'Su fecha es posterior a hoy.' '2027-01-09 04721 17' '9/1/2027 55521 3'
+expect_bad_scan 'No hay sorteo de esa fecha.' '2027-01-08 04721 17' '29/2/2024 55521 3'
 expect_bad_scan 'Número no válido. Debe tener cinco cifras.' '2027-01-04 4721 17' 2027-01-04 \
   '2027-01-04 04 721 17' "2027-01-04 $(printf %020000d 4721) 17"
 expect_bad_scan 'Número no válido. Solo puede tener cifras.' '2027-01-04 04721\0000 17' \
@@ -187,6 +199,7 @@ expect_settled 1 'say: No hay cupones.' '\n \r\n' $week
 expect_settled 1 "$bad_draws" "$scan" $week $monday
 expect_settled 1 "$bad_draws" "$scan" $week examples/coupon.plan examples/coupon.draw
 expect_settled 1 'say: Fecha de hoy no válida.' "$scan" 2100-02-29 $monday
+expect_settled 1 'say: Fecha de hoy no válida.' "$scan" 08/01/2027 $monday
 expect_settled 2 "$usage" "$scan"
 expect_settled 2 "$usage" "$scan" 2027-01-08
 expect_settled 2 "$usage" "$scan" $week examples/coupon.plan

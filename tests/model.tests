@@ -223,7 +223,20 @@ test "in a lottery of any size, the ends and each miss by one digit agree" (game
 }
 
 // A ticket in one of three games. There are few, so that it often wins and is often repeated.
-data Held { game: OneToThree, number: OneToThree, series: OneToThree }
+data Held { game: OneToThree, number: OneToThree, series: OneToThree, entry: Entry }
+
+// How its date is written, which never makes it another ticket.
+type Entry = scanned | keyed | keyed_without_zeros
+
+fn Held.date_in(self, game: Game) -> Text {
+  date = calendar[day_of(game)]
+  (year, month, day) = (date[..4], date[5..7], date[8..])
+  match @entry {
+    :scanned => date
+    :keyed => "{day}/{month}/{year}"
+    :keyed_without_zeros => "{day.trim_prefix("0")}/{month.trim_prefix("0")}/{year}"
+  }
+}
 
 fn Held.number_in(self, game: Game) -> Int {
   winner = game.drawn_number(1).to_int() else panic("a drawn number is digits")
@@ -302,17 +315,14 @@ test "a settlement agrees with the model, and pays the same in another order" (
   games = List.filled_by(3, at => Game { ..undated[at], day: days[at] })
   draws = games.map(draw_of)
   handful = [first] + others
+  dates = handful.map(held => held.date_in(games[held.game - 1]))
   numbers =
     handful.map(held => held.number_in(games[held.game - 1]).zero_pad(games[held.game - 1].digits))
 
   var scans = List<Scan>()
   for at, held in handful {
     game = games[held.game - 1]
-    scans.push(Scan {
-      date: calendar[day_of(game)],
-      number: numbers[at],
-      series: held.series_in(game),
-    })
+    scans.push(Scan { date: dates[at], number: numbers[at], series: held.series_in(game) })
   }
 
   for today in max(days[0], max(days[1], days[2]))..calendar.size {

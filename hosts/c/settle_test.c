@@ -1,5 +1,5 @@
-// Several threads share sixty draws, and each settles ten thousand scans. That has to be quick, and
-// to agree with checking each ticket.
+// Several threads share sixty draws, and each settles ten thousand scans, with dates in both forms.
+// That has to be quick, and to agree with checking each ticket.
 #include "lottery.h"
 
 #include <assert.h>
@@ -24,7 +24,7 @@ static const char plan_text[] =
   "end\n";
 
 static lottery_Draw draws[DRAWS];
-static char dates[DRAWS][16], numbers[DIFFERENT][16];
+static char dates[DRAWS][16], keyed_dates[DRAWS][16], numbers[DIFFERENT][16];
 
 static lottery_Bytes bytes(const char *text) {
   return (lottery_Bytes){(const uint8_t *)text, strlen(text)};
@@ -54,7 +54,8 @@ static void *settle_series(void *series) {
   lottery_Scan *scans = calloc(SCANS, sizeof *scans);
   assert(scans);
   for (int at = 0; at < SCANS; at++) {
-    scans[at].date = bytes(dates[at % DRAWS]);
+    // Seven doesn't divide DIFFERENT, so many tickets are repeated in the other form.
+    scans[at].date = bytes(at % 7 < 3 ? keyed_dates[at % DRAWS] : dates[at % DRAWS]);
     scans[at].number = bytes(numbers[at % DIFFERENT]);
     scans[at].series = (intptr_t)series;
   }
@@ -90,6 +91,7 @@ int main(void) {
   for (int at = 0; at < DRAWS; at++) {
     char text[64];
     snprintf(dates[at], sizeof dates[at], "2028-%02d-%02d", at / 31 + 1, at % 31 + 1);
+    snprintf(keyed_dates[at], sizeof keyed_dates[at], "%d/%d/2028", at % 31 + 1, at / 31 + 1);
     snprintf(text, sizeof text, "date %.10s\nn %05d\nend", dates[at], 97 * at);
     lottery_DrawOrMistake draw = lottery_read_draw(&plan.ok, bytes(text));
     assert(draw.kind == lottery_DrawOrMistake_ok);
