@@ -322,6 +322,7 @@ pub proof fn order_never_changes_the_amount(
   }
 
   if read_date(today) is some(date) {
+    prove settling.are_good(one, date, draws) == settling.are_good(other, date, draws)
     permutation_sum(
       settling.different(settling.coupons_of(one)),
       settling.different(settling.coupons_of(other)),
