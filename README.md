@@ -16,12 +16,12 @@ $ out/vendor --range examples/coupon.plan examples/coupon.draw 55500-55599 1-2
 say: Treinta y nueve euros en total. Doscientos cupones, veinte con premio.
 total: 3900 cents
 $ cd examples/week
-$ printf '2027-01-04 55521 3\n2027-01-05 55555 1\n2027-01-04 55521 3\n' |
+$ printf '2027-01-04 55521 3\n05/01/2027 55555 1\n4/1/2027 55521 3\n' |
 >   ../../out/vendor --settle 2027-01-08 coupon.plan monday.draw coupon.plan tuesday.draw
 say: Seis euros a pagar. Cupón dos: se cobra en el banco, treinta y cinco mil euros. Cupón uno: pagar seis euros. Cupón tres: repetido.
 pay: 600 cents
 ```
-With `--settle`, each line of standard input is `DATE NUMBER [SERIES]`. Blank lines are skipped, and a garbled one is a bad scan.
+With `--settle`, each line of standard input is `DATE NUMBER [SERIES]`, with the date as `2027-01-04` or, day first, as `04/01/2027`. Blank lines are skipped, and a garbled one is a bad scan.
 
 ## Calling it from C
 Include out/lottery.h. [hosts/c/vendor.c](hosts/c/vendor.c) shows every call.
@@ -67,7 +67,7 @@ A rule is `full`, `first N`, `last N`, `neighbors` or `wrapping neighbors`. Neig
 
 A `combine` line is refused if `all` doesn't stand alone, as in `combine a all`, or if it only puts a prize with itself, as in `combine a with a`.
 
-A draw has a line for each drawn number, as in [examples/coupon.draw](examples/coupon.draw). It gives the series too if a prize needs it, as in `main 04721 series 17`, and closes with `end`. A line such as `date 2027-01-04` gives its day. Every date has exactly that form, and is a real day in the years 2000 to 9999.
+A draw has a line for each drawn number, as in [examples/coupon.draw](examples/coupon.draw). It gives the series too if a prize needs it, as in `main 04721 series 17`, and closes with `end`. A line such as `date 2027-01-04` gives its day. That date and today's have exactly that form. Every date is a real day in the years 2000 to 9999.
 
 The time to total a range depends on the plan, and not on the range's size. All 5.5 million tickets of the example take under 2 ms, and 20 million tickets with 1,900 prizes take 35 ms. Many leading and final digit prizes on many drawn numbers are the slow case: with 12 digits, 480 prizes on 10 numbers take a second, and 4,400 on 100 numbers take over a minute.
 
@@ -76,13 +76,15 @@ A settlement takes today's date, an array of draws, which may have different pla
 
 | Outcome | When | Spoken as |
 |-|-|-|
-| `repeated` | An earlier scan has the same date, number and series. | Cupón dos: repetido. |
+| `repeated` | An earlier scan has the same date, in either form, and the same number and series. | Cupón dos: repetido. |
 | `no_prize` | It won nothing. | Dos cupones sin premio. |
 | `expired` | More days have passed since its draw than `expires` allows. | Cupón dos: premio caducado. |
 | `bank` | Its prizes together exceed `limit`, so none of it is handed over. | Cupón dos: se cobra en el banco, quinientos euros. |
 | `pay` | Otherwise. | Cupón dos: pagar seis euros. |
 
 The speech gives the amount to hand over, then the tickets for the bank, then the repeated, expired and paid ones in scan order, and last a count of those with no prize. **Nothing is remembered between settlements,** so a ticket that's brought back is paid again.
+
+**A scan's date may be keyed in as it's printed, day first.** `2027-01-04`, `04/01/2027` and `4/1/2027` are all the fourth of January, and one settlement may mix them. The day and the month have one or two digits, the year has four, and there's nothing else but the two slashes. The month never comes first, so `12/31/2026` is refused, as `5/1/27` is.
 
 The whole settlement is refused for the first of these:
 1. Today's date is bad.
@@ -110,8 +112,9 @@ These hold for every input, and are claimed on the calls in [lottery.stet](lotte
 **Ranges.**
 - A range's total is the sum of its tickets, to the cent. Its counts of tickets and winners are exact.
 
-**Settlements.** [src/settling.stet](src/settling.stet) states the rules. Which days are real, and how many lie between two, comes from Stet's own calendar.
-- The amount to hand over is exactly the winnings of the different tickets that are unexpired and within their limits. It's the same in any order of the scans, however often each is repeated.
+**Settlements.** [src/settling.stet](src/settling.stet) states the rules, and [src/dates.stet](src/dates.stet) the forms of a date. Which days are real, and how many lie between two, comes from Stet's own calendar.
+- A scan's date is read as a day exactly when it spells that day in one of the two forms, so a date with slashes is always read day first. Any other is a bad date. Today's date has only the form `2027-01-04`.
+- The amount to hand over is exactly the winnings of the different tickets that are unexpired and within their limits. It's the same in any order of the scans, however often each is repeated and however its date is written.
 - Each scan gets the first outcome that fits, by its own day's draw. Unless it's repeated, it wins just what checking it gives.
 - A scan's outcome is `no_prize` only if checking it succeeds and finds no prize.
 - A settlement is refused exactly in the five cases above, for the first that fits. It names the earliest bad scan and its first fault.
