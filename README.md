@@ -96,24 +96,24 @@ The whole settlement is refused for the first of these:
 Ten thousand scans over sixty draws take under 10 ms with the example plan, and half a second with a plan of 1,900 prizes.
 
 ## What's proved
-These hold for every input, and are claimed on the calls in [lottery.stet](lottery.stet).
+These hold for every input to the calls in [lottery.stet](lottery.stet). Two things that they rely on are only tested: that the years allowed are 2000 to 9999, and that a line break other than LF or CR LF is refused, so that it can't hide a line. Which days are real, and how many lie between two, comes from Stet's own calendar.
 
 **Plans and draws.** [src/grammar.stet](src/grammar.stet) says what each line of a plan means.
-- A plan has just the digits, series, drawn numbers, prizes, limit and expiry that its text gives, to the cent. Two prizes combine exactly when a `combine` line says so, whether by sides, as a group or through `all`.
+- A plan has just the digits, series, drawn numbers, prizes, limit and expiry that its text gives, to the cent. Two prizes combine exactly when a `combine` line says so, in any of its forms.
 - A draw has just the date, numbers and series that its text gives.
-- A plan or a draw is accepted exactly when it's well formed and within the limits above, which includes the rules for `end` and for `combine` lines. An amount has to fit in 64 bits. A line with a stray line break inside it isn't well formed, and finding those is only tested.
+- A plan or a draw is accepted exactly when it's well formed and within the limits above, which includes the rules for `end` and for `combine` lines. An amount in cents has to fit in a signed 64-bit integer.
 - Wherever an accepted plan or draw is cut short, at any byte, what's left is refused, or is read as the very same plan or draw.
 
 **Tickets.**
-- A ticket is paid only for prizes that it matches, and once for each. Leading zeros count as digits, and neighbors wrap around only under that rule.
+- A ticket is paid only for prizes that it matches, and once for each. Leading zeros count as digits, and neighbors wrap around only if the prize says `wrapping`.
 - Prizes are paid together only if they combine. A prize is lost only to one that doesn't combine with it and is worth more, or is worth the same and is written earlier. So a ticket never gets less than any one prize that it matches.
 - The awards are exactly those prizes, the best first, each with its name and amount from the plan. They add up to the amount that was won.
 
 **Ranges.**
 - A range's total is the sum of its tickets, to the cent. Its counts of tickets and winners are exact.
 
-**Settlements.** [src/settling.stet](src/settling.stet) states the rules, and [src/dates.stet](src/dates.stet) the forms of a date. Which days are real, and how many lie between two, comes from Stet's own calendar.
-- A scan's date is read as a day exactly when it spells that day in one of the two forms, so a date with slashes is always read day first. Any other is a bad date. Today's date has only the form `2027-01-04`.
+**Settlements.** [src/settling.stet](src/settling.stet) states the rules, and [src/dates.stet](src/dates.stet) the forms of a date.
+- A scan's date is never taken for another day, and with slashes it's always read day first. It's a bad date exactly when it isn't a real day, in an allowed year, written in one of the two forms. Today's date has only the form `2027-01-04`.
 - The amount to hand over is exactly the winnings of the different tickets that are unexpired and within their limits. It's the same in any order of the scans, however often each is repeated and however its date is written.
 - Each scan gets the first outcome that fits, by its own day's draw. Unless it's repeated, it wins just what checking it gives.
 - A scan's outcome is `no_prize` only if checking it succeeds and finds no prize.
@@ -121,13 +121,12 @@ These hold for every input, and are claimed on the calls in [lottery.stet](lotte
 
 **Answers and refusals.**
 - A ticket or a range is refused exactly when it doesn't exist, runs backward, or wins more cents than a signed 64-bit integer holds. The `Refusal` names something that's really wrong with it.
-- An answer's first sentence is the wording of the same amount that it returns. The rest is worded from the same prizes, counts or verdicts. The wording itself is only tested.
+- An answer's speech is made from the same amount, prizes, counts and verdicts that the call returns, and begins with the amount. That the Spanish words say them correctly is only tested.
 - No plan, draw, ticket, range or settlement causes a panic, such as an overflow or an index out of range, or needs more stack than the header asks for. Reading a plan or a draw, checking a ticket, totaling a range and settling always end.
 
 ## What's only tested
 - The Spanish for amounts, counts, reasons and refusals, and that the sentences after the first give each prize, count or scan its own words, in the right order. [tests/model.tests](tests/model.tests) turns whole answers back into numbers, and compares them with a slow model on generated plans of every length. Nobody has listened to them through a speech engine.
 - Which line a `Mistake` names, and its message.
-- That a line break other than LF or CR LF can't hide a line.
 - That counting and settling end quickly, and that a plan with thousands of `combine` lines takes little time and memory.
 - The C caller, including how it reads scans and splits a range, and threads that share draws.
 
