@@ -49,9 +49,10 @@ Pass a number as it's printed, with its leading zeros. If the plan has no series
 
 | Line | Meaning |
 |-|-|
+| `plan daily` | Names the plan, in one word that's never spoken. It may be left out. |
 | `digits 5` | Every number has this many digits, up to 12. |
 | `series 55` | Series run from 1 to this, up to 999999. Leave it out if there are none. |
-| `drawn main extra` | Names each number that's drawn. None can be named `end` or `date`. |
+| `drawn main extra` | Names each number that's drawn. None can be named `end`, `date` or `plan`. |
 | `prize NAME EUROS RULE of DRAWN` | A prize. Write euros as `35000`, `1.50` or `1,50`, with no thousands separator. |
 | `prize … with series` | A series bonus, for which the series has to match too. |
 | `combine a b c` | These prizes all combine with each other. |

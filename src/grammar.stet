@@ -15,8 +15,10 @@ claim max_digits == 12 and max_series == 999_999 and max_days == 3650
 // The lines say all that's in the plan, and nothing else.
 pub spec fn gives_plan(all_lines: [Line], plan: Plan) -> Bool {
   (every line in all_lines {
-    line.keyword is "digits" | "series" | "drawn" | "prize" | "combine" | "limit" | "expires"
+    line.keyword is "plan" | "digits" | "series" | "drawn" | "prize" | "combine" | "limit"
+      | "expires"
   })
+    and gives_name(all_lines, plan.name)
     and gives_format(all_lines, plan.format)
     and gives_extractions(all_lines, plan.extractions)
     and gives_prizes(all_lines, plan.prizes, plan.extractions)
@@ -24,6 +26,13 @@ pub spec fn gives_plan(all_lines: [Line], plan: Plan) -> Bool {
     and gives_combinations(all_lines, plan.combinations, plan.prizes)
     and gives_limit(all_lines, plan.limit)
     and gives_expiry(all_lines, plan.expires)
+}
+
+pub spec fn gives_name(all_lines: [Line], name: Text?) -> Bool {
+  given = name else return every line in all_lines { line.keyword != "plan" }
+  all_lines.count(line => line.keyword == "plan") == 1 and every line in all_lines {
+    if line.keyword == "plan" { line.arguments is [word] and word == given }
+  }
 }
 
 pub spec fn gives_format(all_lines: [Line], format: Format) -> Bool {
@@ -65,6 +74,7 @@ pub spec fn gives_extractions(all_lines: [Line], names: [Text]) -> Bool {
     and names.size >= 1
     and not names.has("end")
     and not names.has("date")
+    and not names.has("plan")
     and every j in 0..names.size {
       every i in 0..j { names[i] != names[j] }
     }

@@ -134,6 +134,11 @@ pub fn Line.read_count(self, word: Str, most: Int) -> Int fails Mistake {
   fail @mistake("expected a number from 1 to {most}, not '{word}'")
 }
 
+pub fn Line.read_name(self) -> Text fails Mistake {
+  [name] = @arguments else fail @mistake("expected '{@keyword} NAME'")
+  name
+}
+
 pub fn missing_line(keyword: Str) -> Mistake {
   Mistake { line: 0, message: "there's no '{keyword}' line" }
 }

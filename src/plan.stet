@@ -20,6 +20,8 @@ pub data Prize {
 
 // A prize plan that has been checked, and can be used for any number of draws.
 pub type Plan {
+  // What its draws call it, or none if it has no name.
+  pub readonly name: Text?,
   pub readonly format: Format,
   // The name of each number that's drawn.
   pub readonly extractions: List<Text>,
@@ -54,14 +56,15 @@ fn Plan.from_lines(all_lines: [Line]) -> Plan {
   }
 
   for line in all_lines {
-    if line.keyword is not "digits" | "series" | "drawn" | "prize" | "combine" | "limit"
+    if line.keyword is not "plan" | "digits" | "series" | "drawn" | "prize" | "combine" | "limit"
         | "expires" {
       fail line.mistake(
-        "expected digits, series, drawn, prize, combine, limit or expires, not '{line.keyword}'"
+        "expected plan, digits, series, drawn, prize, combine, limit or expires, not '{line.keyword}'"
       )
     }
   }
 
+  name = read_name(all_lines)
   format = read_format(all_lines)
   extractions = read_extractions(all_lines)
   prizes = ranked_prizes(all_lines, format, extractions)
@@ -72,6 +75,7 @@ fn Plan.from_lines(all_lines: [Line]) -> Plan {
   }
 
   Plan {
+    name,
     format,
     extractions,
     prizes,
@@ -79,6 +83,16 @@ fn Plan.from_lines(all_lines: [Line]) -> Plan {
     limit: read_limit(all_lines),
     expires: read_expiry(all_lines),
   }
+}
+
+fn read_name(all_lines: [Line]) -> Text? {
+  claim if succeeds { grammar.gives_name(all_lines, result) }
+  claim every name: Text? {
+    if grammar.gives_name(all_lines, name) { succeeds }
+  }
+
+  line = try only_line(all_lines, "plan")
+  line.read_name()
 }
 
 fn read_format(all_lines: [Line]) -> Format {
@@ -131,6 +145,7 @@ fn read_extractions(all_lines: [Line]) -> List<Text> {
   if line.arguments.is_empty() { fail line.mistake("expected 'drawn NAME...'") }
   if line.arguments.has("end") { fail line.mistake("a drawn number can't be named 'end'") }
   if line.arguments.has("date") { fail line.mistake("a drawn number can't be named 'date'") }
+  if line.arguments.has("plan") { fail line.mistake("a drawn number can't be named 'plan'") }
   for at, name in line.arguments {
     if line.arguments[..at].has(name) { fail line.mistake("'{name}' is drawn twice") }
   }

@@ -101,7 +101,28 @@ test "a bad header is refused" {
   expect refusal("digits 5\ndrawn a date") == "2: a drawn number can't be named 'date'"
   expect refusal("digits 5\ndrawn a b a") == "2: 'a' is drawn twice"
   expect refusal("cifras 5")
-    == "1: expected digits, series, drawn, prize, combine, limit or expires, not 'cifras'"
+    == "1: expected plan, digits, series, drawn, prize, combine, limit or expires, not 'cifras'"
+}
+
+test "a plan may give its name, on any line" {
+  expect Plan.compile("{three_prizes}end").name is none
+  expect Plan.compile("plan daily\n{three_prizes}end").name == "daily"
+  expect Plan.compile("{three_prizes}plan Cupón  # A comment.\nend").name == "Cupón"
+}
+
+test "a bad name is refused" {
+  for (names, message) in [
+    ("plan", "7: expected 'plan NAME'"),
+    ("plan a b", "7: expected 'plan NAME'"),
+    ("plan daily\nplan daily", "8: 'plan' is given twice"),
+  ] {
+    expect refusal(three_prizes + names) == message
+  }
+}
+
+test "a drawn number can't be named plan, though a prize can" {
+  expect refusal("digits 5\ndrawn main plan") == "2: a drawn number can't be named 'plan'"
+  expect refusal(three_prizes + "prize plan 1 full of main") == "accepted"
 }
 
 fn limit_and_expiry(settings: Str) -> (Cents?, Days?) {
