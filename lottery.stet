@@ -73,12 +73,13 @@ export fn compile_plan(text: [u8]) -> Plan fails Mistake {
 
 // Reads a draw's results from their text. The draw doesn't refer to the plan or the text afterward.
 export fn read_draw(plan: Plan, text: [u8]) -> Draw fails Mistake {
-  // The draw has the plan's prizes, and the date, numbers and series that the text gives.
+  // The draw has the plan's prizes, and the name, date, numbers and series that the text gives.
   claim if succeeds {
     identical(result.plan, plan)
       and read_lines(text) returns written
       and are_written_in(result.results, plan, written)
       and gives_date(written, result.date)
+      and grammar.gives_name(written, result.plan_name)
   }
 
   // A text that gives all that the plan needs is never refused.
@@ -86,7 +87,8 @@ export fn read_draw(plan: Plan, text: [u8]) -> Draw fails Mistake {
     if read_lines(text) returns written
         and are_written_in(results, plan, written)
         and are_complete(results, plan)
-        and gives_date(written, date) {
+        and gives_date(written, date)
+        and grammar.gives_name(written, plan.name) {
       succeeds
     }
   }

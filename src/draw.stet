@@ -3,6 +3,7 @@
 part proofs/draw
 
 import ./dates { Date, read_date, spells_date }
+import ./grammar { gives_name }
 import ./lines { Line, Mistake, is_digits, missing_line, only_line, read_lines }
 import ./payout {
   Offer, can_combine, cents_won, chosen, is_most_valuable_first, matched, paid_offers,
@@ -16,6 +17,8 @@ pub data Drawn { number: Number, series: Series? }
 // One draw's results, with its own copy of the plan.
 pub type Draw {
   pub readonly plan: Plan,
+  // The plan that the draw says it's for, or none if it doesn't say.
+  pub readonly plan_name: Text?,
   // Only a settlement needs this.
   pub readonly date: Date?,
   pub readonly results: List<Drawn>,
@@ -35,10 +38,13 @@ pub spec fn are_complete(results: [Drawn], plan: Plan) -> Bool {
     }
 }
 
-// The lines give each of the plan's drawn numbers once, and say nothing else but the date.
+// The lines give each of the plan's drawn numbers once, and say nothing else but the date and the
+// plan's name.
 pub spec fn are_written_in(results: [Drawn], plan: Plan, all_lines: [Line]) -> Bool {
   results.size == plan.extractions.size
-    and (every line in all_lines { line.keyword == "date" or plan.extractions.has(line.keyword) })
+    and (every line in all_lines {
+      line.keyword is "date" | "plan" or plan.extractions.has(line.keyword)
+    })
     and every at, name in plan.extractions {
       results[at].is_written_in(all_lines, name, plan.format)
     }
@@ -73,16 +79,19 @@ fn Draw.from_lines(plan: Plan, all_lines: [Line]) -> Draw {
   claim if succeeds { identical(result.plan, plan) }
   claim if succeeds { are_written_in(result.results, plan, all_lines) }
   claim if succeeds { gives_date(all_lines, result.date) }
+  claim if succeeds { gives_name(all_lines, result.plan_name) }
   claim every results: List<Drawn>, date: Date? {
     if are_written_in(results, plan, all_lines)
         and are_complete(results, plan)
-        and gives_date(all_lines, date) {
+        and gives_date(all_lines, date)
+        and gives_name(all_lines, plan.name) {
       succeeds
     }
   }
 
+  plan_name = read_plan_line(all_lines)
   for line in all_lines {
-    if line.keyword != "date" and not plan.extractions.has(line.keyword) {
+    if line.keyword is not "date" | "plan" and not plan.extractions.has(line.keyword) {
       fail line.mistake("'{line.keyword}' isn't a drawn number")
     }
   }
@@ -103,7 +112,14 @@ fn Draw.from_lines(plan: Plan, all_lines: [Line]) -> Draw {
   }
 
   offers = List.filled_by(plan.prizes.size, id => offer_for(plan, results, id))
-  Draw { plan, date, results, offers }
+  Draw { plan, plan_name, date, results, offers }
+}
+
+fn read_plan_line(all_lines: [Line]) -> Text? {
+  claim if succeeds { gives_name(all_lines, result) }
+
+  line = try only_line(all_lines, "plan")
+  line.read_name()
 }
 
 fn read_date_line(all_lines: [Line]) -> Date? {

@@ -59,3 +59,21 @@ test "a bad date is refused" {
     expect refusal(with_series, "{dates}\nmain 04721 series 17\nextra 00009") == message
   }
 }
+
+test "a draw may name its plan, on any line" {
+  plan = Plan.compile("plan daily\n{with_series}")
+  var lines: List<Text> = ["date 2027-01-04", "main 04721 series 17", "extra 00009", "end"]
+  lines.insert(each(0..4), "plan daily")
+  expect Draw.read(plan, lines.join("\n")).plan_name == "daily"
+}
+
+test "a bad plan line is refused" {
+  for (names, message) in [
+    ("plan", "1: expected 'plan NAME'"),
+    ("plan a b", "1: expected 'plan NAME'"),
+    ("plan daily\nplan daily", "2: 'plan' is given twice"),
+  ] {
+    plan_text = each("plan daily\n", "") + with_series
+    expect refusal(plan_text, "{names}\nmain 04721 series 17\nextra 00009") == message
+  }
+}

@@ -17,6 +17,14 @@ pub const calendar: [Str; 8] = [
   "2028-03-03",
 ]
 
+// Some differ only in a capital or an accent, or begin with another, and some are keywords.
+pub const plan_names: [Str; 8] = [
+  "daily", "Daily", "daily2", "friday", "cupón", "cupon", "end", "plan",
+]
+
+// A plan's name is a position in that list.
+pub type Name = Int where 0 <= it < 8
+
 type Expiry = Int where 1 <= it <= 5
 
 // The names are out of order, and some begin with another.
@@ -53,6 +61,7 @@ fn Side.slots(self) -> List<Slot> {
 }
 
 pub data Game {
+  name: Name?,
   digits: Length,
   last_series: LastSeries,
   prizes: [Prize; 6],
@@ -98,6 +107,7 @@ pub fn Game.plan_text(self) -> Text {
   var lines = List.filled_by(6, slot => @prize_line(slot, edit rng))
   drawn_names = List.filled_by(@results.size, at => "n{at + 1}")
   var others: List<Text> = ["digits {@digits}", "drawn {drawn_names.join(" ")}"]
+  if @name is some(name) { others.push("plan {plan_names[name]}") }
   if @last_series > 0 { others.push("series {@last_series}") }
   if @limit is some(cents) { others.push("limit {euros(cents, edit rng)}") }
   if @expires is some(days) { others.push("expires {days}") }
@@ -122,6 +132,7 @@ pub fn Game.draw_text(self) -> Text {
     lines.push(line)
   }
 
+  if @name is some(name) { lines.push("plan {plan_names[name]}") }
   if @day is some(day) { lines.push("date {calendar[day]}") }
   rng.shuffle(edit lines)
   typed(lines, edit rng)

@@ -166,11 +166,11 @@ test "an amount that doesn't fit in 64 bits is refused, though a bad scan is nam
 
 test "a bad limit, expiry or date is refused at its line" {
   bad_limit = each("limit 0", "limit 1.000")
-  expect compile_plan(plan.replace("limit 250", bad_limit)) fails Mistake { line: 21, .. }
+  expect compile_plan(plan.replace("limit 250", bad_limit)) fails Mistake { line: 22, .. }
 
   bad_expiry = each("expires 0", "expires 3651", "limit 250")
-  expect compile_plan(plan.replace("expires 30", bad_expiry)) fails Mistake { line: 22, .. }
-  expect compile_plan(plan.replace("extra", "date")) fails Mistake { line: 4, .. }
+  expect compile_plan(plan.replace("expires 30", bad_expiry)) fails Mistake { line: 23, .. }
+  expect compile_plan(plan.replace("extra", "date")) fails Mistake { line: 5, .. }
   expect draw_of(plan, monday.replace("01-04", "04-31")) fails Mistake { line: 1, .. }
   expect draw_of(plan, "date 2027-01-04\n{monday}") fails Mistake { line: 2, .. }
 }

@@ -1,4 +1,5 @@
 # The daily coupon, with a limit and an expiry.
+plan daily
 digits 5
 series 55
 drawn main extra

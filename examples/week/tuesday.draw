@@ -1,4 +1,5 @@
 date 2027-01-05
+plan daily
 main 55555 series 2
 extra 00000
 end
