@@ -9,6 +9,7 @@ import /src/lines { Mistake }
 import /src/scans { BadScan, Scan }
 
 const plan: Str = embed "../examples/week/coupon.plan"
+const unnamed_plan: Str = embed "../examples/coupon.plan"
 const monday: Str = embed "../examples/week/monday.draw"
 const tuesday: Str = embed "../examples/week/tuesday.draw"
 const friday = "2027-01-08"
@@ -248,4 +249,10 @@ test "a ticket that's keyed in is refused for the same faults as one that's scan
 test "today's date and a draw's can't be written day first" {
   expect refusal("08/01/2027", both_draws(), [mon("55521", 3)]) == "Fecha de hoy no válida."
   expect draw_of(plan, monday.replace("2027-01-04", "04/01/2027")) fails Mistake { line: 1, .. }
+}
+
+test "Monday's draw is refused under the plan that has no limit" {
+  expect draw_of(unnamed_plan, monday) fails Mistake { line: 2, .. }
+  expect settle(friday, both_draws(), [keyed("4/1/2027", "04721", 17)]).speech
+    == "Cero euros a pagar. Cupón uno: se cobra en el banco, quinientos treinta y cinco mil euros."
 }
