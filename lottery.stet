@@ -98,6 +98,16 @@ export fn read_draw(plan: Plan, text: [u8]) -> Draw fails Mistake {
   Draw.read(plan, text)
 }
 
+// A draw is only accepted if its text has just the `plan` lines that its plan's text has.
+pub proof fn plans_are_never_mixed_up(plan_text: [u8], draw_text: [u8], words: List<Text>) {
+  claim if compile_plan(plan_text) returns plan and read_draw(plan, draw_text) succeeds {
+    read_lines(plan_text) returns in_plan
+      and read_lines(draw_text) returns in_draw
+      and (any line in in_plan { line.keyword == "plan" and line.arguments == words })
+        == (any line in in_draw { line.keyword == "plan" and line.arguments == words })
+  }
+}
+
 // Wherever a plan is cut short, what's left is refused or is the same plan.
 pub proof fn cutting_never_changes_a_plan(text: [u8], size: Size) {
   require size <= text.size

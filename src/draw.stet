@@ -25,6 +25,8 @@ pub type Draw {
   // There's one for each of the plan's prizes.
   pub readonly offers: List<Offer>,
 }
+  // A draw is never used with a plan whose name differs from its own.
+  claim @plan_name == @plan.name
   claim are_complete(@results, @plan)
   claim @offers.size == @plan.prizes.size
   claim every id in 0..@offers.size { @offers[id] == offer_for(@plan, @results, id) }

@@ -2,7 +2,7 @@
 
 import /lottery { compile_plan, read_draw }
 import /src/lines { Mistake }
-import ./games { Game }
+import ./games { Game, Name, plan_names }
 
 // Returns the new text, and the number of the line that was added.
 fn with_line(text: Str, bad: Str, place: u8) -> (Text, Int) {
@@ -53,5 +53,23 @@ test "a draw's mistake names the line that's wrong" (game: Game, place: u8) {
     }
 
     panic("a bad draw was accepted")
+  }
+}
+
+test "a draw is accepted just under a plan of its own name" (game: Game, other: Name?) {
+  plan = compile_plan(game.plan_text())
+  plan_line: Text = if other is some(name) { "plan {plan_names[name]}" } else { "" }
+  text = plan_line + "\n" + Game { ..game, name: none }.draw_text()
+  if other == game.name {
+    expect read_draw(plan, text) succeeds
+    return
+  }
+
+  // The mix-up is reported even if an earlier line is wrong too.
+  names = [game.name, other].filter_map(name => name).map(name => "'{plan_names[name]}'")
+  for first in ["", "n0 1", "date", "n1"] {
+    expect read_draw(plan, "{first}\n{text}") fails mistake
+      and mistake.line == (if other is none { 0 } else { 2 })
+      and names.all(name => mistake.message.contains(name))
   }
 }
