@@ -16,6 +16,7 @@ None.
 10. A ticket that won, or couldn't be checked, is never reported as having no prize.
 11. A date that I key in is read day first, and is never taken for another day.
 12. A date that's incomplete or isn't a real day is refused aloud, and never guessed at.
+13. A draw is never used with a plan whose name differs from its own.
 
 ## Other rules
 - "The most valuable one" is literal. A prize of 10 euros displaces two of 6 that would have combined.
@@ -31,7 +32,7 @@ None.
 - A drawn number other than the first is spoken by its place in the `drawn` line, as in "de la segunda extracción". Names from the plan are never spoken.
 - Every drawn number has all of the plan's digits, even if its prizes only look at the last.
 - Lines in a plan or a draw end in LF or CR LF. Any other line break inside a line, such as a lone CR, is refused, even in a comment, where it could hide a prize.
-- Of several mistakes in a file, a line that isn't UTF-8 or has a stray line break is reported first. Next comes a missing `end`, at line 0, or the first line with words after `end`. Mistakes in what the other lines say come last.
+- Of several mistakes in a file, a line that isn't UTF-8 or has a stray line break is reported first. Next comes a missing `end`, at line 0, or the first line with words after `end`. In a draw, a second `plan` line is next, then one without exactly one name, and then a name that isn't its plan's. Mistakes in what the other lines say come last.
 - `combine a with` is refused for its empty side, and `combine x x` for its name if there's no prize `x`. Neither is told that a prize can't combine with itself.
 - Only a settlement looks at a draw's date. To check one ticket or a range, the C program has to choose the right day's draw.
 - A ticket that's scanned as `2027-01-04` and keyed in as `4/1/2027` is one ticket, so the later scan is repeated.

@@ -70,6 +70,8 @@ A `combine` line is refused if `all` doesn't stand alone, as in `combine a all`,
 
 A draw has a line for each drawn number, as in [examples/coupon.draw](examples/coupon.draw). It gives the series too if a prize needs it, as in `main 04721 series 17`, and closes with `end`. A line such as `date 2027-01-04` gives its day. That date and today's have exactly that form. Every date is a real day in the years 2000 to 9999.
 
+**A draw is accepted only if it and its plan give the same name, or neither gives one.** A draw gives it in a line such as `plan daily`, as in [examples/week/monday.draw](examples/week/monday.draw). Names are compared exactly, so `Daily` is another plan. A draw with the wrong name is refused at that line, and one that lacks its plan's name at line 0, before any mistake in what its other lines say. Plans that share a name, or have none, can still be mixed up.
+
 The time to total a range depends on the plan, and not on the range's size. All 5.5 million tickets of the example take under 2 ms, and 20 million tickets with 1,900 prizes take 35 ms. Many leading and final digit prizes on many drawn numbers are the slow case: with 12 digits, 480 prizes on 10 numbers take a second, and 4,400 on 100 numbers take over a minute.
 
 ## Settling
@@ -100,9 +102,10 @@ Ten thousand scans over sixty draws take under 10 ms with the example plan, and 
 These hold for every input to the calls in [lottery.stet](lottery.stet). Two things that they rely on are only tested: that the years allowed are 2000 to 9999, and that a line break other than LF or CR LF is refused, so that it can't hide a line. Which days are real, and how many lie between two, comes from Stet's own calendar.
 
 **Plans and draws.** [src/grammar.stet](src/grammar.stet) says what each line of a plan means.
-- A plan has just the digits, series, drawn numbers, prizes, limit and expiry that its text gives, to the cent. Two prizes combine exactly when a `combine` line says so, in any of its forms.
+- A plan has just the name, digits, series, drawn numbers, prizes, limit and expiry that its text gives, to the cent. Two prizes combine exactly when a `combine` line says so, in any of its forms.
 - A draw has just the date, numbers and series that its text gives.
-- A plan or a draw is accepted exactly when it's well formed and within the limits above, which includes the rules for `end` and for `combine` lines. An amount in cents has to fit in a signed 64-bit integer.
+- A draw is never used with a plan whose name differs from its own. If either gives a name, both give the same one.
+- A plan or a draw is accepted exactly when it's well formed and within the limits above, which includes the rules for names, for `end` and for `combine` lines. An amount in cents has to fit in a signed 64-bit integer.
 - Wherever an accepted plan or draw is cut short, at any byte, what's left is refused, or is read as the very same plan or draw.
 
 **Tickets.**

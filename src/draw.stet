@@ -91,7 +91,8 @@ fn Draw.from_lines(plan: Plan, all_lines: [Line]) -> Draw {
     }
   }
 
-  plan_name = read_plan_line(all_lines)
+  // Under the wrong plan, any other mistake would only mislead.
+  plan_name = read_plan_line(all_lines, plan)
   for line in all_lines {
     if line.keyword is not "date" | "plan" and not plan.extractions.has(line.keyword) {
       fail line.mistake("'{line.keyword}' isn't a drawn number")
@@ -117,11 +118,23 @@ fn Draw.from_lines(plan: Plan, all_lines: [Line]) -> Draw {
   Draw { plan, plan_name, date, results, offers }
 }
 
-fn read_plan_line(all_lines: [Line]) -> Text? {
-  claim if succeeds { gives_name(all_lines, result) }
+// Refuses a draw that's for another plan.
+fn read_plan_line(all_lines: [Line], plan: Plan) -> Text? {
+  claim succeeds == gives_name(all_lines, plan.name)
+  claim if succeeds { result == plan.name }
 
-  line = try only_line(all_lines, "plan")
-  line.read_name()
+  line = only_line(all_lines, "plan") else {
+    wanted = try plan.name
+    fail Mistake { line: 0, message: "there's no 'plan' line, but the plan is named '{wanted}'" }
+  }
+
+  name = line.read_name()
+  wanted = plan.name else fail line.mistake("this draw is for '{name}', but the plan has no name")
+  if name != wanted {
+    fail line.mistake("this draw is for '{name}', but the plan is named '{wanted}'")
+  }
+
+  name
 }
 
 fn read_date_line(all_lines: [Line]) -> Date? {

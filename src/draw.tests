@@ -77,3 +77,16 @@ test "a bad plan line is refused" {
     expect refusal(plan_text, "{names}\nmain 04721 series 17\nextra 00009") == message
   }
 }
+
+test "a draw for another plan is refused, before any mistake in its other lines" {
+  for (plan_line, draw_line, message) in [
+    ("plan daily", "plan friday", "2: this draw is for 'friday', but the plan is named 'daily'"),
+    ("plan daily", "plan Daily", "2: this draw is for 'Daily', but the plan is named 'daily'"),
+    ("plan daily", "", "0: there's no 'plan' line, but the plan is named 'daily'"),
+    ("", "plan daily", "2: this draw is for 'daily', but the plan has no name"),
+  ] {
+    first = each("date 2027-01-04", "third 12345")
+    results = "{first}\n{draw_line}\nmain 04721 series 17\nextra 88311"
+    expect refusal("{plan_line}\n{with_series}", results) == message
+  }
+}

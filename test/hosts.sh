@@ -101,6 +101,12 @@ expect_unheard "$plan" "$draw" 04721 17
 expect_unheard "$plan" "$draw" 4721 17
 expect_unheard --range "$plan" "$draw" 04720-04729 17
 
+# Nothing is spoken from a draw that's for another plan.
+draw=examples/week/monday.draw
+wrong_plan="$draw:2: this draw is for 'daily', but the plan has no name"
+expect 2 "$wrong_plan" 04721 17
+expect 2 "$wrong_plan" --range 04720-04729 17
+
 plan=$work/plan draw=$work/draw
 
 # Nothing is spoken from a file that's cut short.
@@ -203,6 +209,8 @@ expect_settled 1 'say: Fecha de hoy no válida.' "$scan" 08/01/2027 $monday
 expect_settled 2 "$usage" "$scan"
 expect_settled 2 "$usage" "$scan" 2027-01-08
 expect_settled 2 "$usage" "$scan" $week examples/coupon.plan
+expect_settled 2 "$wrong_plan" '4/1/2027 04721 17\n' \
+  2027-01-08 examples/coupon.plan examples/week/monday.draw $tuesday
 printf %b "$scan" | expect_unheard --settle $week
 
 # Input that can't be read isn't taken for a customer with no tickets.

@@ -256,3 +256,9 @@ test "Monday's draw is refused under the plan that has no limit" {
   expect settle(friday, both_draws(), [keyed("4/1/2027", "04721", 17)]).speech
     == "Cero euros a pagar. Cupón uno: se cobra en el banco, quinientos treinta y cinco mil euros."
 }
+
+test "one settlement may have plans of different names" {
+  renamed = draw_of(plan.replace("daily", "friday"), tuesday.replace("daily", "friday"))
+  scans = [keyed("4/1/2027", "55521", 3), keyed("5/1/2027", "12345", 1)]
+  expect settle(friday, [draw_of(plan, monday), renamed], scans).cents == 750
+}
