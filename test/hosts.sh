@@ -213,6 +213,23 @@ expect_settled 2 "$wrong_plan" '4/1/2027 04721 17\n' \
   2027-01-08 examples/coupon.plan examples/week/monday.draw $tuesday
 printf %b "$scan" | expect_unheard --settle $week
 
+# Scans have to end in a line end.
+incomplete='say: Lectura incompleta. Vuelva a leer los cupones.'
+for rest in '' 7 '7\r' '7\n ' '7\n\r' '7\n\0000'; do
+  expect_settled 1 "$incomplete" "2027-01-04 04721 1$rest" $week
+done
+
+# That comes before every other refusal, but after a bad argument, plan or draw.
+cut='2027-01-04 04721 1'
+expect_settled 1 "$incomplete" "$cut" 2027-13-01 $monday
+expect_settled 1 "$incomplete" "$cut" $week $monday
+expect_settled 1 "$incomplete" ' ' $week
+expect_settled 1 "$incomplete" "x\n$cut" $week
+expect_settled 2 "$usage" "$cut" 2027-01-08
+expect_settled 2 "/dev/null: $cut_short" "$cut" 2027-01-08 /dev/null examples/week/monday.draw
+expect_settled 2 "$wrong_plan" "$cut" 2027-01-08 examples/coupon.plan examples/week/monday.draw
+printf %s "$cut" | expect_unheard --settle $week
+
 # Input that can't be read isn't taken for a customer with no tickets.
 status=0
 output=$("$work/vendor" --settle $week 2>&1 < "$work") || status=$?
