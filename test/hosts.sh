@@ -230,6 +230,26 @@ expect_settled 2 "/dev/null: $cut_short" "$cut" 2027-01-08 /dev/null examples/we
 expect_settled 2 "$wrong_plan" "$cut" 2027-01-08 examples/coupon.plan examples/week/monday.draw
 printf %s "$cut" | expect_unheard --settle $week
 
+# Usage: expect_only_whole_scans LINE...
+# Cuts the lines at every byte. What's left is refused unless it's just some of the whole lines.
+expect_only_whole_scans() {
+  whole_lines=
+  for line; do
+    for size in $(seq $(($(printf %b "$line" | wc -c) - 1))); do
+      expect_settled 1 "$incomplete" "$whole_lines$(printf %b "$line" | head -c "$size")" $week
+    done
+    whole_lines=$whole_lines$line
+  done
+}
+
+for end in '\n' '\r\n'; do
+  twice="2027-01-04 55521 31$end"
+  expect_only_whole_scans "$twice" "$twice"
+  expect_settled 0 "$paid\npay: 600 cents" "$twice" $week
+  expect_settled 0 "$paid Cupón dos: repetido.\npay: 600 cents" "$twice$twice" $week
+  expect_only_whole_scans "4/1/2027 04721 17$end" " $end" "\t05/01/2027  55555\t021 $end"
+done
+
 # Input that can't be read isn't taken for a customer with no tickets.
 status=0
 output=$("$work/vendor" --settle $week 2>&1 < "$work") || status=$?
