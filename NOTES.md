@@ -17,6 +17,7 @@ None.
 11. A date that I key in is read day first, and is never taken for another day.
 12. A date that's incomplete or isn't a real day is refused aloud, and never guessed at.
 13. A draw is never used with a plan whose name differs from its own.
+14. Wherever my scans are cut short, either I'm refused, or every ticket that's settled is one that I really scanned.
 
 ## Other rules
 - "The most valuable one" is literal. A prize of 10 euros displaces two of 6 that would have combined.
@@ -38,6 +39,6 @@ None.
 - A ticket that's scanned as `2027-01-04` and keyed in as `4/1/2027` is one ticket, so the later scan is repeated.
 - A settlement may be given a draw that's dated after today. Only a scan with that date is refused.
 - A ticket that wins more cents than 64 bits hold is a bad scan, even if it has expired or would go to the bank.
-- In the C caller's scans, spaces and tabs separate the words, and a line ends in LF, in CR LF or with the input. A blank line has no position. All that follows the number is taken for the series, so a fourth word is refused as a bad series.
+- In the C caller's scans, spaces and tabs separate the words, and every line ends in LF or CR LF. A blank line has no position. All that follows the number is taken for the series, so a fourth word is refused as a bad series.
 - A prize is worth at least a cent, and can't be named `all` or `with`.
 - The limits on digits and series are there so that a count of tickets fits in 64 bits.

@@ -23,6 +23,8 @@ pay: 600 cents
 ```
 With `--settle`, each line of standard input is `DATE NUMBER [SERIES]`, with the date as `2027-01-04` or, day first, as `04/01/2027`. Blank lines are skipped, and a garbled one is a bad scan.
 
+**Every scan ends in LF or CR LF.** If anything follows the last LF, even a space, or there's input but no LF, the caller says only "Lectura incompleta. Vuelva a leer los cupones." and exits with 1. That comes before every other refusal of a settlement, but after bad arguments, plans and draws. **A cut that falls just after a line end can't be noticed:** the scans before it are settled, and the rest are left out.
+
 ## Calling it from C
 Include out/lottery.h. [hosts/c/vendor.c](hosts/c/vendor.c) shows every call.
 
@@ -39,6 +41,8 @@ Include out/lottery.h. [hosts/c/vendor.c](hosts/c/vendor.c) shows every call.
 **Only a settlement says what to hand over.** Checking a ticket or a range gives what was won, whatever the limit or date.
 
 Let the vendor choose between a ticket and a range, and never infer it from a scan, since a range's total begins just as some tickets' answers do.
+
+Pass only whole scans, as vendor.c does. The library can't tell that `04721 1` is what's left of `04721 17`.
 
 Pass a number as it's printed, with its leading zeros. If the plan has no series, pass `lottery_no_series`. If a scan's series isn't a number, pass -1, which is always refused with a reason to read aloud. Text comes back as UTF-8 with a size, and no zero byte after it. Free each result and each `Mistake` with its `lottery_drop_…` function. Threads may share a draw.
 
@@ -132,6 +136,6 @@ These hold for every input to the calls in [lottery.stet](lottery.stet). Two thi
 - The Spanish for amounts, counts, reasons and refusals, and that the sentences after the first give each prize, count or scan its own words, in the right order. [tests/model.tests](tests/model.tests) turns whole answers back into numbers, and compares them with a slow model on generated plans of every length. Nobody has listened to them through a speech engine.
 - Which line a `Mistake` names, and its message.
 - That counting and settling end quickly, and that a plan with thousands of `combine` lines takes little time and memory.
-- The C caller, including how it reads scans and splits a range, and threads that share draws.
+- The C caller, including how it reads scans, refuses those that are cut short and splits a range, and threads that share draws.
 
 Running out of memory aborts the process, unless the call is inside `lottery_TRY`, and so does passing a malformed `Refusal` or `SettlementRefusal`. Leave each call `lottery_stet_stack` bytes of stack.

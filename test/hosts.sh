@@ -163,7 +163,7 @@ Un cupón sin premio.\npay: 1350 cents" \
 # A blank line has no position, and no way of typing a scan makes it another ticket.
 expect_settled 0 "say: Seis euros a pagar. Cupón uno: pagar seis euros. Cupón dos: repetido. \
 Cupón tres: repetido.\npay: 600 cents" \
-  '\n2027-01-04 55521 3\r\n\r\n \t\n\t2027-01-04  55521\t003 \n2027-01-04 55521 3' $week
+  '\n2027-01-04 55521 3\r\n\r\n \t\n\t2027-01-04  55521\t003 \n2027-01-04 55521 3\n' $week
 
 # A date may be keyed in day first, and that doesn't make it another ticket.
 paid='say: Seis euros a pagar. Cupón uno: pagar seis euros.'

@@ -192,6 +192,19 @@ static int settle(const char *today, lottery_DrawSlice draws, lottery_ScanSlice 
   return ANSWERED;
 }
 
+static int settle_input(const char *today, lottery_DrawSlice draws, char *input) {
+  // What's left of a scan that's cut short may be another ticket, as series 1 is of series 17.
+  if (*input && input[strlen(input) - 1] != '\n') {
+    puts("say: Lectura incompleta. Vuelva a leer los cupones.");
+    return REFUSED;
+  }
+
+  lottery_ScanSlice scans = split_scans(input);
+  int status = settle(today, draws, scans);
+  free((void *)scans.data);
+  return status;
+}
+
 static int run_settlement(int argc, char **argv) {
   if (argc < 5 || argc % 2 == 0) exit_with_usage();
   char *today = argv[2], **paths = argv + 3;
@@ -202,9 +215,7 @@ static int run_settlement(int argc, char **argv) {
   for (size_t at = 0; at < count; at++) draws[at] = load_draw(paths[2 * at], paths[2 * at + 1]);
 
   char *input = read_input();
-  lottery_ScanSlice scans = split_scans(input);
-  int status = settle(today, (lottery_DrawSlice){draws, count}, scans);
-  free((void *)scans.data);
+  int status = settle_input(today, (lottery_DrawSlice){draws, count}, input);
   free(input);
   for (size_t at = 0; at < count; at++) lottery_drop_Draw(&draws[at]);
   free(draws);
