@@ -189,7 +189,9 @@ for date in 29/2/2027 12/31/2026 0/1/2027 31/12/1999 5/1/27 5/1 005/1/2027 5/1/2
   expect_bad_scan 'Fecha no válida.' "$date 12345 1"
 done
 expect_bad_scan 'Su fecha es posterior a hoy.' '2027-01-09 04721 17' '9/1/2027 55521 3'
-expect_bad_scan 'No hay sorteo de esa fecha.' '2027-01-08 04721 17' '29/2/2024 55521 3'
+expect_bad_scan 'No hay sorteo de esa fecha.' '2027-01-07 04721 17' '29/2/2024 55521 3'
+expect_bad_scan 'Aún no hay resultado de hoy. Guarde el cupón.' '8/1/2027 55555 3' \
+  '2027-01-08 55555 3' '08/01/2027 555 3'
 expect_bad_scan 'Número no válido. Debe tener cinco cifras.' '2027-01-04 4721 17' 2027-01-04 \
   '2027-01-04 04 721 17' "2027-01-04 $(printf %020000d 4721) 17"
 expect_bad_scan 'Número no válido. Solo puede tener cifras.' '2027-01-04 04721\0000 17' \

@@ -128,7 +128,7 @@ test "a bad scan has the whole settlement refused" {
     ("2027-02-29", "04721", "Fecha no válida."),
     ("2027-1-4", "04721", "Fecha no válida."),
     ("2027-01-09", "04721", "Su fecha es posterior a hoy."),
-    ("2027-01-08", "04721", "No hay sorteo de esa fecha."),
+    ("2027-01-07", "04721", "No hay sorteo de esa fecha."),
   ] {
     scans = [mon("55521", 3), Scan { date, number, series: 17 }]
     expect settle(friday, both_draws(), scans) fails :bad_scan(BadScan { position: 2, .. })
@@ -261,4 +261,30 @@ test "one settlement may have plans of different names" {
   renamed = draw_of(plan.replace("daily", "friday"), tuesday.replace("daily", "friday"))
   scans = [keyed("4/1/2027", "55521", 3), keyed("5/1/2027", "12345", 1)]
   expect settle(friday, [draw_of(plan, monday), renamed], scans).cents == 750
+}
+
+const keep_it = "Aún no hay resultado de hoy. Guarde el cupón."
+
+test "a ticket for tonight's draw is to be kept" {
+  for tonight in [
+    keyed("8/1/2027", "55555", 3),
+    keyed("2027-01-08", "55555", 3),
+    keyed("08/01/2027", "555", 3),
+  ] {
+    expect refusal(friday, both_draws(), [keyed("4/1/2027", "04721", 17), tonight])
+      == "Cupón dos. {keep_it}"
+    expect refusal(friday, both_draws(), [keyed("4/1/2027", "4721", 17), tonight])
+      == "Cupón uno. Número no válido. Debe tener cinco cifras."
+  }
+
+  expect refusal(friday, both_draws(), [keyed("7/1/2027", "55555", 3)])
+    == "Cupón uno. No hay sorteo de esa fecha."
+  expect refusal(friday, both_draws(), [keyed("9/1/2027", "55555", 3)])
+    == "Cupón uno. Su fecha es posterior a hoy."
+}
+
+test "today's tickets are settled once today's draw is loaded" {
+  scans = [keyed("5/1/2027", "12345", 1)]
+  expect settle("2027-01-05", both_draws(), scans).cents == 150
+  expect refusal("2027-01-05", [draw_of(plan, monday)], scans) == "Cupón uno. {keep_it}"
 }
