@@ -303,6 +303,13 @@ export fn settle(today: [u8], draws: [Draw], scans: [Scan]) -> Settlement fails 
   // A refusal gives the first reason that fits.
   claim if fails why { settling.is_first_reason(why, today, draws, scans) }
 
+  // A ticket is only told that there's no draw if its day is past, so never while it may still win.
+  claim if fails why and why is :bad_scan(bad) and bad.fault is :no_draw {
+    read_scan_date(scans[bad.position - 1].date) is some(day)
+      and read_date(today) is some(date)
+      and day < date
+  }
+
   // The amount is spoken first, and the rest is worded from the same verdicts.
   claim if succeeds {
     result.speech.starts_with(speech.amount(result.cents) + " a pagar.")

@@ -3,7 +3,10 @@
 
 import random
 
-import /lottery { TicketRange, check_ticket, compile_plan, read_draw, settle, total_range }
+import /lottery {
+  TicketRange, check_ticket, compile_plan, read_draw, settle, settlement_refusal_speech,
+  total_range,
+}
 import /src/draw { Draw }
 import /src/scans { Outcome, Scan }
 import ./games { Day, Game, Prize, Side, Slot, calendar, prize_names }
@@ -336,5 +339,36 @@ test "a settlement agrees with the model, and pays the same in another order" (
     var shuffled = copy scans
     rng.shuffle(edit shuffled)
     expect settle(calendar[today], draws.reversed(), shuffled).cents == cents
+  }
+}
+
+test "a ticket hears the right words for its day, whichever draws are loaded" (
+  game: Game,
+  held: Held,
+  loaded: Set<Day>,
+) {
+  set_time_limit(120s)
+  draws = loaded.map(day => draw_of(Game { ..game, day }))
+  number = held.number_in(game).zero_pad(game.digits)
+  for day in 0..calendar.size {
+    date = held.date_in(Game { ..game, day })
+    scans = [Scan { date, number, series: held.series_in(game) }]
+    for today in 0..calendar.size {
+      if day <= today and loaded.has(day) {
+        expect settle(calendar[today], draws, scans) succeeds
+        continue
+      }
+
+      words = if day > today {
+        "Su fecha es posterior a hoy."
+      } else if day == today {
+        "Aún no hay resultado de hoy. Guarde el cupón."
+      } else {
+        "No hay sorteo de esa fecha."
+      }
+
+      expect settle(calendar[today], draws, scans) fails why
+        and settlement_refusal_speech(why) == "Cupón uno. {words}"
+    }
   }
 }
