@@ -18,6 +18,7 @@ None.
 12. A date that's incomplete or isn't a real day is refused aloud, and never guessed at.
 13. A draw is never used with a plan whose name differs from its own.
 14. Wherever my scans are cut short, either I'm refused, or every ticket that's settled is one that I really scanned.
+15. A ticket for today never hears that there's no draw of its date.
 
 ## Other rules
 - "The most valuable one" is literal. A prize of 10 euros displaces two of 6 that would have combined.

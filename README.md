@@ -100,6 +100,8 @@ The whole settlement is refused for the first of these:
 4. A scan is bad. The refusal has the earliest one's position, from 1, and the first fault that fits: its date is bad, is after today or has no draw, or checking that ticket refuses it.
 5. The amount to hand over is more cents than a signed 64-bit integer holds.
 
+**A ticket for tonight's draw has a fault of its own.** If it's dated today and no draw is, it gets `no_result_yet` in place of `no_draw`, and hears "Aún no hay resultado de hoy. Guarde el cupón." after its position. Settle the other tickets again without it.
+
 Ten thousand scans over sixty draws take under 10 ms with the example plan, and half a second with a plan of 1,900 prizes.
 
 ## What's proved
@@ -126,6 +128,7 @@ These hold for every input to the calls in [lottery.stet](lottery.stet). Two thi
 - Each scan gets the first outcome that fits, by its own day's draw. Unless it's repeated, it wins just what checking it gives.
 - A scan's outcome is `no_prize` only if checking it succeeds and finds no prize.
 - A settlement is refused exactly in the five cases above, for the first that fits. It names the earliest bad scan and its first fault.
+- A ticket for today never gets the fault `no_draw`. Where it has no draw, its fault is `no_result_yet`. The words for each fault are only tested.
 
 **Answers and refusals.**
 - A ticket or a range is refused exactly when it doesn't exist, runs backward, or wins more cents than a signed 64-bit integer holds. The `Refusal` names something that's really wrong with it.

@@ -37,9 +37,12 @@ pub data Verdict {
 pub type Fault =
   | bad_date
   | after_today
+  // Its day is past, and has no draw.
   | no_draw
-  // It holds the refusal that checking the ticket gives.
+  // It holds the refusal that checking the ticket in its day's draw gives.
   | bad_ticket(Refusal)
+  // Its day is today, and has no draw yet, so the ticket may still win.
+  | no_result_yet
 
 pub data BadScan {
   // Scans count from 1.
@@ -139,7 +142,8 @@ fn judge(today: Date, draws: [Draw], positions: Map<Date, Size>, coupon: Coupon)
   age = time.days_between(date, today)
   if age < 0 { fail :after_today }
 
-  draw = draws[positions.get(date) else fail :no_draw]
+  at = positions.get(date) else fail if age == 0 { :no_result_yet } else { :no_draw }
+  draw = draws[at]
   ticket = draw.plan.format.read_ticket(coupon.number, coupon.series) catch why {
     fail :bad_ticket(why)
   }

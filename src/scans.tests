@@ -52,7 +52,8 @@ test "the earliest bad scan is named, with the first fault that fits" {
     ("2027-02-29", Fault.bad_date),
     ("2027-01-09", Fault.after_today),
     ("2027-01-10", Fault.after_today),
-    ("2027-01-08", Fault.no_draw),
+    ("2027-01-08", Fault.no_result_yet),
+    ("2027-01-07", Fault.no_draw),
     ("2027-01-04", Fault.bad_ticket(:not_digits)),
   ] {
     scans = [scan("2027-01-04", "4", 1), scan(date, "x", 3), scan("", "", 0)]

@@ -44,7 +44,10 @@ pub spec fn are_good(scans: [Scan], today: Date, draws: [Draw]) -> Bool {
 pub spec fn has_fault(coupon: Coupon, fault: Fault, today: Date, draws: [Draw]) -> Bool {
   date = coupon.date else return fault is :bad_date
   if date > today { return fault is :after_today }
-  if not draws.any(draw => is_for(coupon, draw)) { return fault is :no_draw }
+  if not draws.any(draw => is_for(coupon, draw)) {
+    return if date == today { fault is :no_result_yet } else { fault is :no_draw }
+  }
+
   :bad_ticket(why) = fault else return false
   every draw in draws {
     if is_for(coupon, draw) {

@@ -83,6 +83,7 @@ fn scan_fault(fault: Fault) -> Text {
     :after_today => "Su fecha es posterior a hoy."
     :no_draw => "No hay sorteo de esa fecha."
     :bad_ticket(why) => refusal(why)
+    :no_result_yet => "Aún no hay resultado de hoy. Guarde el cupón."
   }
 }
 
