@@ -93,6 +93,10 @@ The speech gives the amount to hand over, then the tickets for the bank, then th
 
 **A scan's date may be keyed in as it's printed, day first.** `2027-01-04`, `04/01/2027` and `4/1/2027` are all the fourth of January, and one settlement may mix them. The day and the month have one or two digits, the year has four, and there's nothing else but the two slashes. The month never comes first, so `12/31/2026` is refused, as `5/1/27` is.
 
+**There are two ways in which a winner hears "sin premio".** The scans can't reveal either, so the C program has to prevent them.
+- **It has to read back what's keyed in,** before it settles. A slip can make another real ticket. Monday's `04721 17` wins 535,000 euros, but keyed in as `5/1/2027` it's judged by Tuesday's draw, and has no prize.
+- **It has to settle each game's tickets separately,** with only that game's draws. A scan doesn't name its game, so another game's winner that has the same date and form is judged by the draw that's loaded. Plan names don't help, since a scan has none.
+
 The whole settlement is refused for the first of these:
 1. Today's date is bad.
 2. A draw has no date, or two share one.
