@@ -59,7 +59,8 @@ fn Plan.from_lines(all_lines: [Line]) -> Plan {
     if line.keyword is not "plan" | "digits" | "series" | "drawn" | "prize" | "combine" | "limit"
         | "expires" {
       fail line.mistake(
-        "expected plan, digits, series, drawn, prize, combine, limit or expires, not '{line.keyword}'"
+        "expected plan, digits, series, drawn, prize, combine, limit or expires, "
+          + "not '{line.keyword}'"
       )
     }
   }
