@@ -1,12 +1,6 @@
-const coupon_plan: [u8] = embed "examples/coupon.plan"
-const coupon_results: [u8] = embed "examples/coupon.draw"
+import ./tests/helpers { coupon_plan, coupon_results, draw_of }
 
-fn coupon_draw() -> Draw { read_draw(compile_plan(coupon_plan), coupon_results) }
-
-// Closes both texts with `end`.
-fn draw_of(plan_text: Str, results: Str) -> Draw {
-  read_draw(compile_plan("{plan_text}\nend"), "{results}\nend")
-}
+fn coupon_draw() -> Draw { draw_of(coupon_plan, coupon_results) }
 
 fn won(draw: Draw, number: Str, series: Int) -> (Int, List<Text>) {
   winnings = check_ticket(draw, number, series)
@@ -26,25 +20,29 @@ test "a coupon wins what its plan says" {
 
 test "neighbors wrap around only if the plan says so" {
   header = "digits 3\ndrawn n\n"
-  expect won(draw_of(header + "prize p 1 neighbors of n", "n 000"), "999", no_series) == (0, [])
-  expect won(draw_of(header + "prize p 1 wrapping neighbors of n", "n 000"), "999", no_series)
-    == (100, ["p"])
+  plain = draw_of(header + "prize p 1 neighbors of n\nend", "n 000\nend")
+  wrapping = draw_of(header + "prize p 1 wrapping neighbors of n\nend", "n 000\nend")
+  expect won(plain, "999", no_series) == (0, [])
+  expect won(wrapping, "999", no_series) == (100, ["p"])
 }
 
 test "of equal prizes that don't combine, the one that's written first is paid" {
-  draw = draw_of("digits 2\ndrawn n\nprize z 1 last 1 of n\nprize a 1 first 1 of n", "n 12")
+  draw =
+    draw_of("digits 2\ndrawn n\nprize z 1 last 1 of n\nprize a 1 first 1 of n\nend", "n 12\nend")
   expect won(draw, "12", no_series) == (100, ["z"])
 }
 
 test "which of two equal prizes is written first can change the amount" {
   (alone, shares) = ("prize alone 6 last 1 of n\n", "prize shares 6 first 1 of n\n")
-  rest = "prize small 1 full of n\ndigits 2\ndrawn n\ncombine small shares"
-  expect won(draw_of(alone + shares + rest, "n 12"), "12", no_series) == (600, ["alone"])
-  expect won(draw_of(shares + alone + rest, "n 12"), "12", no_series) == (700, ["shares", "small"])
+  rest = "prize small 1 full of n\ndigits 2\ndrawn n\ncombine small shares\nend"
+  alone_first = draw_of(alone + shares + rest, "n 12\nend")
+  shares_first = draw_of(shares + alone + rest, "n 12\nend")
+  expect won(alone_first, "12", no_series) == (600, ["alone"])
+  expect won(shares_first, "12", no_series) == (700, ["shares", "small"])
 
   // Eighteen other tickets win 6 euros either way.
-  expect total(draw_of(alone + shares + rest, "n 12"), "00", "99", 0, 0).cents == 18 * 600 + 600
-  expect total(draw_of(shares + alone + rest, "n 12"), "00", "99", 0, 0).cents == 18 * 600 + 700
+  expect total(alone_first, "00", "99", 0, 0).cents == 18 * 600 + 600
+  expect total(shares_first, "00", "99", 0, 0).cents == 18 * 600 + 700
 }
 
 test "a bad scan isn't taken for a losing ticket" {
@@ -73,8 +71,9 @@ test "winnings that don't fit in 64 bits are refused" {
       prize huge 92233720368547758.07 full of n
       prize cent 0.01 full of n
       combine all
+      end
       """,
-    "n 7",
+    "n 7\nend",
   )
   expect check_ticket(draw, "7", no_series) fails :too_large
 }
@@ -120,11 +119,11 @@ test "a bad range is refused" {
 
 test "the largest lottery is totaled by counting, or refused if that doesn't fit in 64 bits" {
   header = "digits 12\nseries 999999\ndrawn n\nprize top 1000 full of n with series\n"
-  results = "n 000000000007 series 999999"
+  results = "n 000000000007 series 999999\nend"
   winners = 100_000_000_000 * 999_999
 
   fits = total(
-    draw_of(header + "prize p 0.92 last 1 of n", results),
+    draw_of(header + "prize p 0.92 last 1 of n\nend", results),
     "000000000000",
     "999999999999",
     1,
@@ -133,6 +132,6 @@ test "the largest lottery is totaled by counting, or refused if that doesn't fit
   expect (fits.cents, fits.winners, fits.tickets)
     == (92 * (winners - 1) + 1000_00, winners, 10 * winners)
 
-  too_rich = draw_of(header + "prize p 0.93 last 1 of n", results)
+  too_rich = draw_of(header + "prize p 0.93 last 1 of n\nend", results)
   expect total(too_rich, "000000000000", "999999999999", 1, 999_999) fails :too_large
 }

@@ -1,3 +1,5 @@
+import /tests/helpers { draw_of, line_and_message }
+
 const with_series = """
   digits 5
   series 55
@@ -7,20 +9,19 @@ const with_series = """
   end
   """
 
-// Closes the results with `end`.
-fn refusal(plan_text: Str, results: Str) -> Text {
+fn draw_mistake(plan_text: Str, results: Str) -> Text {
   plan = Plan.compile(plan_text)
-  _ = Draw.read(plan, "{results}\nend") catch mistake { return "{mistake.line}: {mistake.message}" }
+  _ = Draw.read(plan, results) catch mistake { return line_and_message(mistake) }
   "accepted"
 }
 
 test "results are found by name, in any order" {
-  draw = Draw.read(Plan.compile(with_series), "extra 00009\nmain 04721 series 017\nend")
+  draw = draw_of(with_series, "extra 00009\nmain 04721 series 017\nend")
   expect draw.results == [Drawn { number: 4721, series: 17 }, Drawn { number: 9, series: none }]
 }
 
 test "a series that no prize needs is ignored" {
-  draw = Draw.read(Plan.compile(with_series), "main 04721 series 17\nextra 00009 series 3\nend")
+  draw = draw_of(with_series, "main 04721 series 17\nextra 00009 series 3\nend")
   expect draw.offers.map(offer => offer.series) == [17, none]
 }
 
@@ -34,10 +35,10 @@ test "a bad draw is refused" {
     ("main 4721 series 17", "1: expected a number of 5 digits, not '4721'"),
     ("main 04721 series 56", "1: expected a number from 1 to 55, not '56'"),
   ] {
-    expect refusal(with_series, results) == message
+    expect draw_mistake(with_series, "{results}\nend") == message
   }
 
-  expect refusal("digits 1\ndrawn n\nprize p 1 full of n\nend", "n 1 series 1")
+  expect draw_mistake("digits 1\ndrawn n\nprize p 1 full of n\nend", "n 1 series 1\nend")
     == "1: the plan has no series"
 }
 
@@ -56,7 +57,7 @@ test "a bad date is refused" {
     ("date 2027 01 04", "1: expected 'date YYYY-MM-DD'"),
     ("date 2027-01-04\ndate 2027-01-04", "2: 'date' is given twice"),
   ] {
-    expect refusal(with_series, "{dates}\nmain 04721 series 17\nextra 00009") == message
+    expect draw_mistake(with_series, "{dates}\nmain 04721 series 17\nextra 00009\nend") == message
   }
 }
 
@@ -74,7 +75,7 @@ test "a bad plan line is refused" {
     ("plan daily\nplan daily", "2: 'plan' is given twice"),
   ] {
     plan_text = each("plan daily\n", "") + with_series
-    expect refusal(plan_text, "{names}\nmain 04721 series 17\nextra 00009") == message
+    expect draw_mistake(plan_text, "{names}\nmain 04721 series 17\nextra 00009\nend") == message
   }
 }
 
@@ -86,7 +87,7 @@ test "a draw for another plan is refused, before any mistake in its other lines"
     ("", "plan daily", "2: this draw is for 'daily', but the plan has no name"),
   ] {
     first = each("date 2027-01-04", "third 12345")
-    results = "{first}\n{draw_line}\nmain 04721 series 17\nextra 88311"
-    expect refusal("{plan_line}\n{with_series}", results) == message
+    results = "{first}\n{draw_line}\nmain 04721 series 17\nextra 88311\nend"
+    expect draw_mistake("{plan_line}\n{with_series}", results) == message
   }
 }

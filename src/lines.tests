@@ -1,3 +1,5 @@
+import /tests/helpers { line_and_message }
+
 // Everything that Unicode counts as the end of a line, and the pairs that conversions leave.
 const line_ends: [Str; 10] = [
   "\n",
@@ -23,7 +25,7 @@ test "however a line ends, the next is read as its own line, or the text is refu
 }
 
 fn outcome(text: Str) -> Text {
-  lines = read_lines(text) catch mistake { return "{mistake.line}: {mistake.message}" }
+  lines = read_lines(text) catch mistake { return line_and_message(mistake) }
   lines.map(line => line.keyword).join(" ")
 }
 

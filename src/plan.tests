@@ -1,14 +1,12 @@
+import /tests/helpers { line_and_message }
+
 const header = "digits 5\nseries 55\ndrawn main extra\n"
 
 const three_prizes =
   header + "prize a 1 last 1 of main\nprize b 2 first 1 of main\nprize c 3 full of extra\n"
 
-// Closes the text with `end`.
-fn refusal(text: [u8]) -> Text {
-  _ = Plan.compile(concat([text, "\nend"])) catch mistake {
-    return "{mistake.line}: {mistake.message}"
-  }
-
+fn plan_mistake(text: [u8]) -> Text {
+  _ = Plan.compile(text) catch mistake { return line_and_message(mistake) }
   "accepted"
 }
 
@@ -78,29 +76,29 @@ test read_euros {
 }
 
 test "a file from Windows is read, even with a comment in Latin-1" {
-  rest = "\r\ndigits 2\r\ndrawn n\r\nprize a 1 full of n\r\n"
-  expect refusal(concat([[0xef, 0xbb, 0xbf], rest])) == "accepted"
-  expect refusal(concat(["# cup", [0xf3], "n", rest])) == "accepted"
-  expect refusal(concat(["cup", [0xf3], "n", rest])) == "1: this line isn't UTF-8"
+  rest = "\r\ndigits 2\r\ndrawn n\r\nprize a 1 full of n\r\nend\r\n"
+  expect plan_mistake(concat([[0xef, 0xbb, 0xbf], rest])) == "accepted"
+  expect plan_mistake(concat(["# cup", [0xf3], "n", rest])) == "accepted"
+  expect plan_mistake(concat(["cup", [0xf3], "n", rest])) == "1: this line isn't UTF-8"
 }
 
 test "a comment that ends in a lone carriage return doesn't swallow the next prize" {
-  expect refusal(three_prizes + "# The top prize\rprize top 35000 full of main\n")
+  expect plan_mistake("{three_prizes}# The top prize\rprize top 35000 full of main\nend")
     == "7: this line has a line break that isn't LF or CR LF"
 }
 
 test "a bad header is refused" {
-  expect refusal("") == "0: there's no 'digits' line"
-  expect refusal("digits 5") == "0: there's no 'drawn' line"
-  expect refusal(header) == "0: there's no 'prize' line"
-  expect refusal("digits 5\n\ndigits 5") == "3: 'digits' is given twice"
-  expect refusal("digits") == "1: expected 'digits COUNT'"
-  expect refusal("digits 13") == "1: expected a number from 1 to 12, not '13'"
-  expect refusal("digits 5\nseries 0") == "2: expected a number from 1 to 999999, not '0'"
-  expect refusal("digits 5\ndrawn") == "2: expected 'drawn NAME...'"
-  expect refusal("digits 5\ndrawn a date") == "2: a drawn number can't be named 'date'"
-  expect refusal("digits 5\ndrawn a b a") == "2: 'a' is drawn twice"
-  expect refusal("cifras 5")
+  expect plan_mistake("end") == "0: there's no 'digits' line"
+  expect plan_mistake("digits 5\nend") == "0: there's no 'drawn' line"
+  expect plan_mistake("{header}end") == "0: there's no 'prize' line"
+  expect plan_mistake("digits 5\n\ndigits 5\nend") == "3: 'digits' is given twice"
+  expect plan_mistake("digits\nend") == "1: expected 'digits COUNT'"
+  expect plan_mistake("digits 13\nend") == "1: expected a number from 1 to 12, not '13'"
+  expect plan_mistake("digits 5\nseries 0\nend") == "2: expected a number from 1 to 999999, not '0'"
+  expect plan_mistake("digits 5\ndrawn\nend") == "2: expected 'drawn NAME...'"
+  expect plan_mistake("digits 5\ndrawn a date\nend") == "2: a drawn number can't be named 'date'"
+  expect plan_mistake("digits 5\ndrawn a b a\nend") == "2: 'a' is drawn twice"
+  expect plan_mistake("cifras 5\nend")
     == "1: expected plan, digits, series, drawn, prize, combine, limit or expires, not 'cifras'"
 }
 
@@ -116,13 +114,13 @@ test "a bad name is refused" {
     ("plan a b", "7: expected 'plan NAME'"),
     ("plan daily\nplan daily", "8: 'plan' is given twice"),
   ] {
-    expect refusal(three_prizes + names) == message
+    expect plan_mistake("{three_prizes}{names}\nend") == message
   }
 }
 
 test "a drawn number can't be named plan, though a prize can" {
-  expect refusal("digits 5\ndrawn main plan") == "2: a drawn number can't be named 'plan'"
-  expect refusal(three_prizes + "prize plan 1 full of main") == "accepted"
+  expect plan_mistake("digits 5\ndrawn main plan\nend") == "2: a drawn number can't be named 'plan'"
+  expect plan_mistake("{three_prizes}prize plan 1 full of main\nend") == "accepted"
 }
 
 fn limit_and_expiry(settings: Str) -> (Cents?, Days?) {
@@ -149,7 +147,7 @@ test "a bad limit or expiry is refused" {
     ("expires 30 days", "7: expected 'expires COUNT'"),
     ("expires 30\nexpires 30", "8: 'expires' is given twice"),
   ] {
-    expect refusal(three_prizes + settings) == message
+    expect plan_mistake("{three_prizes}{settings}\nend") == message
   }
 }
 
@@ -170,10 +168,10 @@ test "a bad prize or combination is refused" {
     ("combine a", "expected 'combine PRIZE PRIZE...' or 'combine PRIZE... with PRIZE...'"),
     ("combine a b with", "expected 'combine PRIZE PRIZE...' or 'combine PRIZE... with PRIZE...'"),
   ] {
-    expect refusal(three_prizes + line) == "7: {message}"
+    expect plan_mistake("{three_prizes}{line}\nend") == "7: {message}"
   }
 
-  expect refusal("digits 5\ndrawn main\nprize a 1 full of main with series")
+  expect plan_mistake("digits 5\ndrawn main\nprize a 1 full of main with series\nend")
     == "3: this prize needs a series, and the plan has no 'series' line"
 }
 
@@ -201,10 +199,10 @@ fn expect_combination(line: Str, left: [Text], right: [Text]) {
   }
 
   if left.size > 1 and left.has("all") or right.size > 1 and right.has("all") {
-    expect refusal(three_prizes + line)
+    expect plan_mistake("{three_prizes}{line}\nend")
       == "7: 'all' must stand alone, as the whole list or a whole side of 'with'"
   } else if pairs.is_empty() {
-    expect refusal(three_prizes + line) == "7: a prize can't combine with itself"
+    expect plan_mistake("{three_prizes}{line}\nend") == "7: a prize can't combine with itself"
   } else {
     expect combined_pairs(line) == pairs.sorted()
   }

@@ -1,12 +1,11 @@
+import /tests/helpers { draw_of, scan_of }
 import ./dates { read_date }
 
-const prizes = "digits 1\nseries 2\ndrawn n\nprize p 6 full of n\n"
+fn plan_with(settings: Str) -> Text {
+  "digits 1\nseries 2\ndrawn n\nprize p 6 full of n\n{settings}\nend"
+}
 
-fn plan_with(settings: Str) -> Plan { Plan.compile("{prizes}{settings}\nend") }
-
-fn draw_of(settings: Str, results: Str) -> Draw { Draw.read(plan_with(settings), "{results}\nend") }
-
-fn scan(date: Str, number: Str, series: Int) -> Scan { Scan { date, number, series } }
+const plain = plan_with("")
 
 fn judged(draws: [Draw], scans: [Scan]) -> List<(Outcome, Int)> {
   today = read_date("2027-01-08") else panic("that's a date")
@@ -14,7 +13,7 @@ fn judged(draws: [Draw], scans: [Scan]) -> List<(Outcome, Int)> {
 }
 
 fn outcome_under(settings: Str, age: Int, cents: Cents) -> Outcome {
-  outcome_of(plan_with(settings), age, cents)
+  outcome_of(Plan.compile(plan_with(settings)), age, cents)
 }
 
 test outcome_under {
@@ -27,18 +26,25 @@ test outcome_under {
 }
 
 test "each scan is judged by its own day's draw and plan" {
-  draws = [draw_of("limit 5", "date 2027-01-05\nn 5"), draw_of("", "date 2027-01-04\nn 4")]
-  scans = [scan("2027-01-04", "4", 1), scan("2027-01-04", "5", 1), scan("2027-01-05", "5", 1)]
+  draws = [
+    draw_of(plan_with("limit 5"), "date 2027-01-05\nn 5\nend"),
+    draw_of(plain, "date 2027-01-04\nn 4\nend"),
+  ]
+  scans = [
+    scan_of("2027-01-04", "4", 1),
+    scan_of("2027-01-04", "5", 1),
+    scan_of("2027-01-05", "5", 1),
+  ]
   expect judged(draws, scans) == [(:pay, 600), (:no_prize, 0), (:bank, 600)]
 }
 
 test "a scan is repeated only if its date, number and series all are, even if it lost" {
-  draws = [draw_of("", "date 2027-01-04\nn 4"), draw_of("", "date 2027-01-05\nn 4")]
+  draws = [draw_of(plain, "date 2027-01-04\nn 4\nend"), draw_of(plain, "date 2027-01-05\nn 4\nend")]
   different = [
-    scan("2027-01-04", "4", 1),
-    scan("2027-01-05", "4", 1),
-    scan("2027-01-04", "5", 1),
-    scan("2027-01-04", "4", 2),
+    scan_of("2027-01-04", "4", 1),
+    scan_of("2027-01-05", "4", 1),
+    scan_of("2027-01-04", "5", 1),
+    scan_of("2027-01-04", "4", 2),
   ]
 
   expect judged(draws, different[..] + different[..])
@@ -47,7 +53,7 @@ test "a scan is repeated only if its date, number and series all are, even if it
 }
 
 test "the earliest bad scan is named, with the first fault that fits" {
-  draws = [draw_of("", "date 2027-01-04\nn 4"), draw_of("", "date 2027-01-09\nn 4")]
+  draws = [draw_of(plain, "date 2027-01-04\nn 4\nend"), draw_of(plain, "date 2027-01-09\nn 4\nend")]
   for (date, fault) in [
     ("2027-02-29", Fault.bad_date),
     ("2027-01-09", Fault.after_today),
@@ -56,14 +62,17 @@ test "the earliest bad scan is named, with the first fault that fits" {
     ("2027-01-07", Fault.no_draw),
     ("2027-01-04", Fault.bad_ticket(:not_digits)),
   ] {
-    scans = [scan("2027-01-04", "4", 1), scan(date, "x", 3), scan("", "", 0)]
+    scans = [scan_of("2027-01-04", "4", 1), scan_of(date, "x", 3), scan_of("", "", 0)]
     expect judged(draws, scans) fails :bad_scan(bad) and bad == BadScan { position: 2, fault }
   }
 }
 
 test "bad draws are reported before the lack of scans" {
-  dated = draw_of("", "date 2027-01-04\nn 4")
-  expect judged([dated, draw_of("", each("n 4", "date 2027-01-04\nn 5"))], []) fails :bad_draws
+  dated = draw_of(plain, "date 2027-01-04\nn 4\nend")
+  expect judged(
+    [dated, draw_of(plain, each("n 4\nend", "date 2027-01-04\nn 5\nend"))],
+    [],
+  ) fails :bad_draws
   expect judged([dated], []) fails :no_scans
 }
 

@@ -2,9 +2,7 @@
 
 import /lottery { check_ticket, compile_plan, no_series, read_draw }
 import /src/lines { Mistake }
-
-const coupon_plan: Str = embed "../examples/coupon.plan"
-const coupon_results: Str = embed "../examples/coupon.draw"
+import ./helpers { coupon_plan, coupon_results, draw_of }
 
 // Returns the example plan with one of its lines replaced.
 fn coupon_with(number: Int, line: Str) -> Text {
@@ -14,7 +12,7 @@ fn coupon_with(number: Int, line: Str) -> Text {
 }
 
 fn cents_won(plan_text: Str, number: Str, series: Int) -> Int {
-  check_ticket(read_draw(compile_plan(plan_text), coupon_results), number, series).cents
+  check_ticket(draw_of(plan_text, coupon_results), number, series).cents
 }
 
 test "a line that has lost its with doesn't combine every prize" {

@@ -3,17 +3,15 @@
 import /lottery { TicketRange, check_ticket, compile_plan, read_draw, total_range }
 import /src/lines { Mistake }
 import ./games { Game }
+import ./helpers { coupon_plan, coupon_results, draw_of }
 
-const coupon_plan: Str = embed "../examples/coupon.plan"
-const coupon_results: Str = embed "../examples/coupon.draw"
 const cut_short = "there's no 'end' line, so the file may have been cut short"
 
 fn closed_by(text: Str, closing: Str) -> Text { text.trim_suffix("end\n") + closing }
 
 test "the examples give the same answers however their end line is written" {
   closing = each("end\n", "end", "  end  # checked\r\n\n# A comment.\n")
-  draw =
-    read_draw(compile_plan(closed_by(coupon_plan, closing)), closed_by(coupon_results, closing))
+  draw = draw_of(closed_by(coupon_plan, closing), closed_by(coupon_results, closing))
   won = check_ticket(draw, "55521", 3)
   expect won.cents == 600 and won.speech == "Seis euros. Por las dos últimas cifras."
 

@@ -3,13 +3,11 @@
 
 import random
 
-import /lottery {
-  TicketRange, check_ticket, compile_plan, read_draw, settle, settlement_refusal_speech,
-  total_range,
-}
+import /lottery { TicketRange, check_ticket, settle, settlement_refusal_speech, total_range }
 import /src/draw { Draw }
 import /src/scans { Outcome, Scan }
 import ./games { Day, Game, Prize, Side, Slot, calendar, prize_names }
+import ./helpers { draw_of }
 import ./listener { cents_heard, count_heard }
 
 type OneToThree = Int where 1 <= it <= 3
@@ -148,7 +146,7 @@ fn listen_to_range(speech: Str, amounts: [Int]) {
   }
 }
 
-fn draw_of(game: Game) -> Draw { read_draw(compile_plan(game.plan_text()), game.draw_text()) }
+fn Game.draw(self) -> Draw { draw_of(@plan_text(), @draw_text()) }
 
 // Returns what the ticket won.
 fn compare_ticket(game: Game, draw: Draw, number: Int, series: Int) -> Int {
@@ -163,7 +161,7 @@ fn compare_ticket(game: Game, draw: Draw, number: Int, series: Int) -> Int {
 }
 
 fn compare_range(game: Game, first: Int, last: Int, first_series: Int, last_series: Int) {
-  draw = draw_of(game)
+  draw = game.draw()
   var amounts = List<Int>()
   for number in first..=last {
     for series in first_series..=last_series {
@@ -213,7 +211,7 @@ test "in a lottery of any size, the range around each drawn number agrees" (game
 
 test "in a lottery of any size, the ends and each miss by one digit agree" (game: Game) {
   set_time_limit(120s)
-  draw = draw_of(game)
+  draw = game.draw()
   for place in 1..=game.results.size {
     winner = game.drawn_number(place)
     var numbers = List.filled_by(game.digits, at => "{winner[..at]}5{winner[at + 1..]}")
@@ -316,7 +314,7 @@ test "a settlement agrees with the model, and pays the same in another order" (
   var rng = random.new(seed), days: List<Day> = [0, 1, 2, 3, 4, 5]
   rng.shuffle(edit days)
   games = List.filled_by(3, at => Game { ..undated[at], day: days[at] })
-  draws = games.map(draw_of)
+  draws = games.map(game => game.draw())
   handful = [first] + others
   dates = handful.map(held => held.date_in(games[held.game - 1]))
   numbers =
@@ -348,7 +346,7 @@ test "a ticket hears the right words for its day, whichever draws are loaded" (
   loaded: Set<Day>,
 ) {
   set_time_limit(120s)
-  draws = loaded.map(day => draw_of(Game { ..game, day }))
+  draws = loaded.map(day => Game { ..game, day }.draw())
   number = held.number_in(game).zero_pad(game.digits)
   for day in 0..calendar.size {
     date = held.date_in(Game { ..game, day })

@@ -1,32 +1,25 @@
 // Settles customers' tickets under the example plan, which has `limit 250` and `expires 30`.
 
 import /lottery {
-  Settlement, TicketRange, check_ticket, compile_plan, read_draw, settle, settlement_refusal_speech,
+  Settlement, TicketRange, check_ticket, compile_plan, settle, settlement_refusal_speech,
   total_range,
 }
 import /src/draw { Draw }
 import /src/lines { Mistake }
 import /src/scans { BadScan, Scan }
+import ./helpers { coupon_plan, draw_of, monday, scan_of, tuesday, week_plan }
 
-const plan: Str = embed "../examples/week/coupon.plan"
-const unnamed_plan: Str = embed "../examples/coupon.plan"
-const monday: Str = embed "../examples/week/monday.draw"
-const tuesday: Str = embed "../examples/week/tuesday.draw"
 const friday = "2027-01-08"
 
-fn draw_of(plan_text: Str, results: Str) -> Draw { read_draw(compile_plan(plan_text), results) }
+fn both_draws() -> List<Draw> { [draw_of(week_plan, monday), draw_of(week_plan, tuesday)] }
 
-fn both_draws() -> List<Draw> { [draw_of(plan, monday), draw_of(plan, tuesday)] }
+fn mon(number: Str, series: Int) -> Scan { scan_of("2027-01-04", number, series) }
 
-fn mon(number: Str, series: Int) -> Scan { Scan { date: "2027-01-04", number, series } }
-
-fn tue(number: Str, series: Int) -> Scan { Scan { date: "2027-01-05", number, series } }
-
-fn keyed(date: Str, number: Str, series: Int) -> Scan { Scan { date, number, series } }
+fn tue(number: Str, series: Int) -> Scan { scan_of("2027-01-05", number, series) }
 
 fn won(settled: Settlement) -> List<Int> { settled.verdicts.map(verdict => verdict.cents) }
 
-fn refusal(today: Str, draws: [Draw], scans: [Scan]) -> Text {
+fn refusal_heard(today: Str, draws: [Draw], scans: [Scan]) -> Text {
   _ = settle(today, draws, scans) catch why { return settlement_refusal_speech(why) }
   "settled"
 }
@@ -59,18 +52,19 @@ test "none of a ticket that's over the limit is handed over" {
   expect settled.cents == 0
   expect settled.speech
     == "Cero euros a pagar. Cupón uno: se cobra en el banco, quinientos treinta y cinco mil euros."
-  expect settle(friday, [draw_of(plan.replace("limit 250", ""), monday)], top).cents == 53_500_000
+  expect settle(friday, [draw_of(week_plan.replace("limit 250", ""), monday)], top).cents
+    == 53_500_000
 }
 
 test "the limit is on a ticket's prizes together" {
-  draw = draw_of(plan.replace("limit 250", "limit 11,99"), monday)
+  draw = draw_of(week_plan.replace("limit 250", "limit 11,99"), monday)
   settled = settle(friday, [draw], [mon("04021", 1)])
   expect settled.cents == 0 and won(settled) == [1200] and settled.verdicts[0].outcome == :bank
 }
 
 test "checking a ticket or a range gives what was won, whatever the limit or date" {
   draw = draw_of(
-    plan.replace("limit 250", each("limit 250", "")),
+    week_plan.replace("limit 250", each("limit 250", "")),
     monday.replace("date 2027-01-04", each("date 2027-01-04", "date 2000-01-01", "")),
   )
 
@@ -105,16 +99,16 @@ test "days are counted by the calendar, to its very end" {
     ("9999-12-30", "9999-12-31", true),
     ("2000-01-01", "9999-12-31", false),
   ] {
-    draw = draw_of(plan, monday.replace("2027-01-04", date))
-    settled = settle(today, [draw], [Scan { date, number: "55521", series: 3 }])
+    draw = draw_of(week_plan, monday.replace("2027-01-04", date))
+    settled = settle(today, [draw], [scan_of(date, "55521", 3)])
     expect settled.verdicts[0].outcome == if is_paid { :pay } else { :expired }
   }
 }
 
 test "draws may have different plans, and come in any order" {
   other = draw_of("digits 3\ndrawn n\nprize p 900 full of n\nend", "date 2026-01-06\nn 007\nend")
-  draws = [draw_of(plan, tuesday), other, draw_of(plan, monday)]
-  scans = [Scan { date: "2026-01-06", number: "007", series: 0 }, mon("04720", 1)]
+  draws = [draw_of(week_plan, tuesday), other, draw_of(week_plan, monday)]
+  scans = [scan_of("2026-01-06", "007", 0), mon("04720", 1)]
   settled = settle(friday, draws, scans)
   expect settled.cents == 90_000
   expect settled.speech
@@ -130,19 +124,20 @@ test "a bad scan has the whole settlement refused" {
     ("2027-01-09", "04721", "Su fecha es posterior a hoy."),
     ("2027-01-07", "04721", "No hay sorteo de esa fecha."),
   ] {
-    scans = [mon("55521", 3), Scan { date, number, series: 17 }]
+    scans = [mon("55521", 3), scan_of(date, number, 17)]
     expect settle(friday, both_draws(), scans) fails :bad_scan(BadScan { position: 2, .. })
-    expect refusal(friday, both_draws(), scans) == "Cupón dos. {reason}"
+    expect refusal_heard(friday, both_draws(), scans) == "Cupón dos. {reason}"
   }
 }
 
 test "today's date is checked first, then the draws, and then that there are scans" {
-  expect refusal(friday, both_draws(), []) == "No hay cupones."
+  expect refusal_heard(friday, both_draws(), []) == "No hay cupones."
 
-  draws = both_draws() + [draw_of(plan, each(monday, monday.cut('\n').1 else ""))]
+  draws = both_draws() + [draw_of(week_plan, each(monday, monday.cut('\n').1 else ""))]
   scans = [mon("55521", 3)][..each(0, 1)]
-  expect refusal(friday, draws, scans) == "Sorteos no válidos. Cada uno debe tener su propia fecha."
-  expect refusal("2100-02-29", draws, scans) == "Fecha de hoy no válida."
+  expect refusal_heard(friday, draws, scans)
+    == "Sorteos no válidos. Cada uno debe tener su propia fecha."
+  expect refusal_heard("2100-02-29", draws, scans) == "Fecha de hoy no válida."
 }
 
 test "an amount that doesn't fit in 64 bits is refused, though a bad scan is named first" {
@@ -160,35 +155,35 @@ test "an amount that doesn't fit in 64 bits is refused, though a bad scan is nam
   draws = [draw_of(rich, "date 2027-01-04\nn 7 series 2\nend")]
   too_large = "El importe es demasiado grande para calcularlo."
   expect settle(friday, draws, [mon("7", 1), mon("7", 1)]).cents == Int.max_value()
-  expect refusal(friday, draws, [mon("7", 1), mon("8", 1)]) == too_large
-  expect refusal(friday, draws, [mon("7", 1), mon("8", 1), mon("7", 2)])
+  expect refusal_heard(friday, draws, [mon("7", 1), mon("8", 1)]) == too_large
+  expect refusal_heard(friday, draws, [mon("7", 1), mon("8", 1), mon("7", 2)])
     == "Cupón tres. {too_large}"
 }
 
 test "a bad limit, expiry or date is refused at its line" {
   bad_limit = each("limit 0", "limit 1.000")
-  expect compile_plan(plan.replace("limit 250", bad_limit)) fails Mistake { line: 22, .. }
+  expect compile_plan(week_plan.replace("limit 250", bad_limit)) fails Mistake { line: 22, .. }
 
   bad_expiry = each("expires 0", "expires 3651", "limit 250")
-  expect compile_plan(plan.replace("expires 30", bad_expiry)) fails Mistake { line: 23, .. }
-  expect compile_plan(plan.replace("extra", "date")) fails Mistake { line: 5, .. }
-  expect draw_of(plan, monday.replace("01-04", "04-31")) fails Mistake { line: 1, .. }
-  expect draw_of(plan, "date 2027-01-04\n{monday}") fails Mistake { line: 2, .. }
+  expect compile_plan(week_plan.replace("expires 30", bad_expiry)) fails Mistake { line: 23, .. }
+  expect compile_plan(week_plan.replace("extra", "date")) fails Mistake { line: 5, .. }
+  expect draw_of(week_plan, monday.replace("01-04", "04-31")) fails Mistake { line: 1, .. }
+  expect draw_of(week_plan, "date 2027-01-04\n{monday}") fails Mistake { line: 2, .. }
 }
 
 test "a scan's date may be keyed in day first" {
   date = each("04/01/2027", "4/1/2027", "04/1/2027", "4/01/2027")
-  settled = settle(friday, both_draws(), [keyed(date, "55521", 3)])
+  settled = settle(friday, both_draws(), [scan_of(date, "55521", 3)])
   expect settled.cents == 600
   expect settled.speech == "Seis euros a pagar. Cupón uno: pagar seis euros."
 }
 
 test "one settlement may have dates in both forms" {
   scans = [
-    keyed("4/1/2027", "14721", 3),
+    scan_of("4/1/2027", "14721", 3),
     tue("12345", 1),
-    keyed("5/1/2027", "55555", 1),
-    keyed("04/01/2027", "55556", 3),
+    scan_of("5/1/2027", "55555", 1),
+    scan_of("04/01/2027", "55556", 3),
   ]
 
   settled = settle(friday, both_draws(), scans)
@@ -202,14 +197,14 @@ test "one settlement may have dates in both forms" {
 
 test "a ticket is paid once, however its date is written each time" {
   dates = ["2027-01-04", "04/01/2027", "4/1/2027", "04/1/2027", "4/01/2027"]
-  scans = [keyed(dates[each(0..5)], "55521", 3), keyed(dates[each(0..5)], "55521", 3)]
+  scans = [scan_of(dates[each(0..5)], "55521", 3), scan_of(dates[each(0..5)], "55521", 3)]
   settled = settle(friday, both_draws(), scans)
   expect settled.cents == 600 and won(settled) == [600, 0]
   expect settled.speech == "Seis euros a pagar. Cupón uno: pagar seis euros. Cupón dos: repetido."
 }
 
 test "a ticket that's keyed in expires on the same day" {
-  scans = [keyed("4/1/2027", "55521", 3)]
+  scans = [scan_of("4/1/2027", "55521", 3)]
   expect settle("2027-02-03", both_draws(), scans).cents == 600
 
   late = settle("2027-02-04", both_draws(), scans)
@@ -217,8 +212,11 @@ test "a ticket that's keyed in expires on the same day" {
 }
 
 test "the first of April isn't taken for the fourth of January" {
-  draws = [draw_of(plan, monday), draw_of(plan, tuesday.replace("2027-01-05", "2027-04-01"))]
-  scans = [keyed("1/4/2027", "12345", 1), keyed("4/1/2027", "55521", 3)]
+  draws = [
+    draw_of(week_plan, monday),
+    draw_of(week_plan, tuesday.replace("2027-01-05", "2027-04-01")),
+  ]
+  scans = [scan_of("1/4/2027", "12345", 1), scan_of("4/1/2027", "55521", 3)]
   settled = settle("2027-04-02", draws, scans)
   expect settled.cents == 150
   expect settled.speech
@@ -231,60 +229,63 @@ test "a date in neither form is refused aloud" {
     "29/2/2027", "12/31/2026", "0/1/2027", "31/12/1999", "5/1/27", "5/1", "005/1/2027", "5/1/2027/",
     "+5/1/2027", "5-1-2027", "2027/01/05", "2027-1-5",
   ] {
-    scans = [mon("55521", 3), keyed(date, "12345", 1)]
-    expect refusal(friday, both_draws(), scans) == "Cupón dos. Fecha no válida."
+    scans = [mon("55521", 3), scan_of(date, "12345", 1)]
+    expect refusal_heard(friday, both_draws(), scans) == "Cupón dos. Fecha no válida."
   }
 }
 
 test "a ticket that's keyed in is refused for the same faults as one that's scanned" {
   for (scan, reason) in [
-    (keyed("9/1/2027", "55521", 3), "Su fecha es posterior a hoy."),
-    (keyed("29/2/2024", "55521", 3), "No hay sorteo de esa fecha."),
-    (keyed("4/1/2027", "4721", 17), "Número no válido. Debe tener cinco cifras."),
+    (scan_of("9/1/2027", "55521", 3), "Su fecha es posterior a hoy."),
+    (scan_of("29/2/2024", "55521", 3), "No hay sorteo de esa fecha."),
+    (scan_of("4/1/2027", "4721", 17), "Número no válido. Debe tener cinco cifras."),
   ] {
-    expect refusal(friday, both_draws(), [scan]) == "Cupón uno. {reason}"
+    expect refusal_heard(friday, both_draws(), [scan]) == "Cupón uno. {reason}"
   }
 }
 
 test "today's date and a draw's can't be written day first" {
-  expect refusal("08/01/2027", both_draws(), [mon("55521", 3)]) == "Fecha de hoy no válida."
-  expect draw_of(plan, monday.replace("2027-01-04", "04/01/2027")) fails Mistake { line: 1, .. }
+  expect refusal_heard("08/01/2027", both_draws(), [mon("55521", 3)]) == "Fecha de hoy no válida."
+  expect draw_of(week_plan, monday.replace("2027-01-04", "04/01/2027")) fails Mistake {
+    line: 1,
+    ..,
+  }
 }
 
 test "Monday's draw is refused under the plan that has no limit" {
-  expect draw_of(unnamed_plan, monday) fails Mistake { line: 2, .. }
-  expect settle(friday, both_draws(), [keyed("4/1/2027", "04721", 17)]).speech
+  expect draw_of(coupon_plan, monday) fails Mistake { line: 2, .. }
+  expect settle(friday, both_draws(), [scan_of("4/1/2027", "04721", 17)]).speech
     == "Cero euros a pagar. Cupón uno: se cobra en el banco, quinientos treinta y cinco mil euros."
 }
 
 test "one settlement may have plans of different names" {
-  renamed = draw_of(plan.replace("daily", "friday"), tuesday.replace("daily", "friday"))
-  scans = [keyed("4/1/2027", "55521", 3), keyed("5/1/2027", "12345", 1)]
-  expect settle(friday, [draw_of(plan, monday), renamed], scans).cents == 750
+  renamed = draw_of(week_plan.replace("daily", "friday"), tuesday.replace("daily", "friday"))
+  scans = [scan_of("4/1/2027", "55521", 3), scan_of("5/1/2027", "12345", 1)]
+  expect settle(friday, [draw_of(week_plan, monday), renamed], scans).cents == 750
 }
 
 const keep_it = "Aún no hay resultado de hoy. Guarde el cupón."
 
 test "a ticket for tonight's draw is to be kept" {
   for tonight in [
-    keyed("8/1/2027", "55555", 3),
-    keyed("2027-01-08", "55555", 3),
-    keyed("08/01/2027", "555", 3),
+    scan_of("8/1/2027", "55555", 3),
+    scan_of("2027-01-08", "55555", 3),
+    scan_of("08/01/2027", "555", 3),
   ] {
-    expect refusal(friday, both_draws(), [keyed("4/1/2027", "04721", 17), tonight])
+    expect refusal_heard(friday, both_draws(), [scan_of("4/1/2027", "04721", 17), tonight])
       == "Cupón dos. {keep_it}"
-    expect refusal(friday, both_draws(), [keyed("4/1/2027", "4721", 17), tonight])
+    expect refusal_heard(friday, both_draws(), [scan_of("4/1/2027", "4721", 17), tonight])
       == "Cupón uno. Número no válido. Debe tener cinco cifras."
   }
 
-  expect refusal(friday, both_draws(), [keyed("7/1/2027", "55555", 3)])
+  expect refusal_heard(friday, both_draws(), [scan_of("7/1/2027", "55555", 3)])
     == "Cupón uno. No hay sorteo de esa fecha."
-  expect refusal(friday, both_draws(), [keyed("9/1/2027", "55555", 3)])
+  expect refusal_heard(friday, both_draws(), [scan_of("9/1/2027", "55555", 3)])
     == "Cupón uno. Su fecha es posterior a hoy."
 }
 
 test "today's tickets are settled once today's draw is loaded" {
-  scans = [keyed("5/1/2027", "12345", 1)]
+  scans = [scan_of("5/1/2027", "12345", 1)]
   expect settle("2027-01-05", both_draws(), scans).cents == 150
-  expect refusal("2027-01-05", [draw_of(plan, monday)], scans) == "Cupón uno. {keep_it}"
+  expect refusal_heard("2027-01-05", [draw_of(week_plan, monday)], scans) == "Cupón uno. {keep_it}"
 }
