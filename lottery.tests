@@ -1,4 +1,4 @@
-import ./tests/helpers { coupon_plan, coupon_results, draw_of }
+import ./tests/helpers { coupon_plan, coupon_results, draw_of, monday, week_plan }
 
 fn coupon_draw() -> Draw { draw_of(coupon_plan, coupon_results) }
 
@@ -106,6 +106,23 @@ test "a range is totaled, with both of its ends" {
   expect (both.winners, both.tickets) == (20, 20)
   expect total(draw, "55520", "55529", 1, 1).speech
     == "Seis euros en total. Diez cupones, uno con premio."
+}
+
+test "checking a ticket or a range gives what was won, whatever the limit or date" {
+  draw = draw_of(
+    week_plan.replace("limit 250", each("limit 250", "")),
+    monday.replace("date 2027-01-04", each("date 2027-01-04", "date 2000-01-01", "")),
+  )
+
+  expect check_ticket(draw, "04721", 17).cents == 53_500_000
+  range = TicketRange {
+    first_number: "00000",
+    last_number: "99999",
+    first_series: 1,
+    last_series: 55,
+  }
+
+  expect total_range(draw, range).cents == 489_351_000
 }
 
 test "a bad range is refused" {

@@ -1,4 +1,4 @@
-import /tests/helpers { draw_of, line_and_message }
+import /tests/helpers { coupon_plan, draw_of, line_and_message, monday, week_plan }
 
 const with_series = """
   digits 5
@@ -61,6 +61,12 @@ test "a bad date is refused" {
   }
 }
 
+test "Monday's draw is refused if its date isn't real, is day first or is given twice" {
+  bad_date = monday.replace("2027-01-04", each("2027-04-31", "04/01/2027"))
+  expect draw_of(week_plan, bad_date) fails Mistake { line: 1, .. }
+  expect draw_of(week_plan, "date 2027-01-04\n{monday}") fails Mistake { line: 2, .. }
+}
+
 test "a draw may name its plan, on any line" {
   plan = Plan.compile("plan daily\n{with_series}")
   var lines: List<Text> = ["date 2027-01-04", "main 04721 series 17", "extra 00009", "end"]
@@ -90,4 +96,8 @@ test "a draw for another plan is refused, before any mistake in its other lines"
     results = "{first}\n{draw_line}\nmain 04721 series 17\nextra 88311\nend"
     expect draw_mistake("{plan_line}\n{with_series}", results) == message
   }
+}
+
+test "Monday's draw is refused under the plan that has no limit" {
+  expect draw_of(coupon_plan, monday) fails Mistake { line: 2, .. }
 }

@@ -1,4 +1,4 @@
-import /tests/helpers { line_and_message }
+import /tests/helpers { line_and_message, week_plan }
 
 const header = "digits 5\nseries 55\ndrawn main extra\n"
 
@@ -148,6 +148,19 @@ test "a bad limit or expiry is refused" {
     ("expires 30\nexpires 30", "8: 'expires' is given twice"),
   ] {
     expect plan_mistake("{three_prizes}{settings}\nend") == message
+  }
+}
+
+test "a mistake in the week's plan is refused at its line" {
+  for (right, wrong, line) in [
+    ("limit 250", "limit 0", 22),
+    ("limit 250", "limit 1.000", 22),
+    ("expires 30", "expires 0", 23),
+    ("expires 30", "expires 3651", 23),
+    ("expires 30", "limit 250", 23),
+    ("extra", "date", 5),
+  ] {
+    expect Plan.compile(week_plan.replace(right, wrong)) fails mistake and mistake.line == line
   }
 }
 
