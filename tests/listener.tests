@@ -1,5 +1,8 @@
-// Works out what a listener would understand from Spanish words. It shares nothing with the code
-// that spells them.
+// Works out what a listener would understand from Spanish words, and expects a whole answer to say
+// what it should. It shares nothing with the code that spells or words them.
+
+import /src/scans { Outcome }
+import ./games { Prize }
 
 fn value_of(word: Str) -> Int {
   for (first, step, names) in [
@@ -58,4 +61,113 @@ pub fn cents_heard(speech: Str) -> Int {
   }
 
   cents
+}
+
+const counts = "una dos tres cuatro cinco seis siete ocho nueve diez once doce"
+const ordinals = "primera segunda tercera cuarta quinta sexta séptima octava novena décima"
+
+fn nth_word(words: Str, place: Int) -> Str {
+  words.words().get(place - 1) else panic("no such word")
+}
+
+fn reason(prize: Prize) -> Text {
+  var words: Text = match prize.kind {
+    :full => "el número completo"
+    :first(1) => "la primera cifra"
+    :last(1) => "la última cifra"
+    :first(count) => "las {nth_word(counts, count)} primeras cifras"
+    :last(count) => "las {nth_word(counts, count)} últimas cifras"
+    :neighbors | :wrapping => "el número anterior o posterior"
+  }
+
+  if prize.needs_series { words.add(" y la serie") }
+  if 2 <= prize.drawn <= 10 {
+    words.add(" de la {nth_word(ordinals, prize.drawn)} extracción")
+  }
+
+  if prize.drawn > 10 {
+    words.add(" de la extracción {nth_word(counts, prize.drawn)}")
+  }
+
+  words
+}
+
+// Capitals can't be heard.
+fn sentences(speech: Str) -> List<Text> {
+  expect speech.ends_with(".")
+  speech.lower_ascii().trim_suffix(".").split_text(". ").map(sentence => copy sentence)
+}
+
+fn before(words: Str, ending: Str) -> Str {
+  expect words.ends_with(ending)
+  words.trim_suffix(ending)
+}
+
+fn after(words: Str, opening: Str) -> Str {
+  expect words.starts_with(opening)
+  words.trim_prefix(opening)
+}
+
+pub fn listen_to_ticket(speech: Str, won: [Prize]) {
+  heard = sentences(speech)
+  match won {
+    [] => expect heard == ["cero euros", "sin premio"]
+    [prize] => {
+      expect cents_heard(heard[0]) == prize.cents
+      expect heard[1..] == ["por {reason(prize)}"]
+    }
+    else => {
+      expect heard.size == 1 + won.size
+      expect cents_heard(before(heard[0], " en total")) == won.sum(prize => prize.cents)
+      for at, prize in won {
+        expect cents_heard(before(heard[1 + at], " por {reason(prize)}")) == prize.cents
+      }
+    }
+  }
+}
+
+pub fn listen_to_range(speech: Str, amounts: [Int]) {
+  heard = sentences(speech)
+  expect heard.size == 2
+  expect cents_heard(before(heard[0], " en total")) == amounts.sum()
+
+  (tickets, rest) = heard[1].cut(',')
+  noun = if amounts.size == 1 { " cupón" } else { " cupones" }
+  expect count_heard(before(tickets, noun)) == amounts.size
+
+  winners = before(rest else "", " con premio")
+  if amounts.all(cents => cents == 0) {
+    expect winners == " ninguno"
+  } else {
+    expect count_heard(winners) == amounts.count(cents => cents > 0)
+  }
+}
+
+pub fn listen_to_settlement(speech: Str, cents: Int, verdicts: [(Outcome, Int)]) {
+  heard = sentences(speech)
+  expect cents_heard(before(heard[0], " a pagar")) == cents
+
+  places = List.filled_by(verdicts.size, at => at)
+  named = places.filter(at => verdicts[at].0 == :bank)
+    + places.filter(at => verdicts[at].0 is :repeated | :expired | :pay)
+  for nth, at in named {
+    (name, rest) = heard[1 + nth].cut_text(": ")
+    expect count_heard(after(name, "cupón ")) == at + 1
+
+    (words, (outcome, won)) = (rest else "", verdicts[at])
+    match outcome {
+      :repeated => expect words == "repetido"
+      :expired => expect words == "premio caducado"
+      :bank => expect cents_heard(after(words, "se cobra en el banco, ")) == won
+      :pay => expect cents_heard(after(words, "pagar ")) == won
+      :no_prize => panic("a losing ticket isn't named")
+    }
+  }
+
+  losers = verdicts.size - named.size
+  expect heard.size == 1 + named.size + min(losers, 1)
+  if losers > 0 {
+    ending = if losers == 1 { " cupón sin premio" } else { " cupones sin premio" }
+    expect count_heard(before(heard[heard.size - 1], ending)) == losers
+  }
 }
