@@ -45,6 +45,30 @@ test "which of two equal prizes is written first can change the amount" {
   expect total(shares_first, "00", "99", 0, 0).cents == 18 * 600 + 700
 }
 
+test "a drawn number may be named like a line that only a plan has" {
+  draw = draw_of(
+    """
+      digits 1
+      drawn digits limit
+      prize a 2 full of digits
+      prize b 1 full of limit
+      combine a b
+      end
+      """,
+    "limit 7\ndigits 7\nend",
+  )
+
+  winnings = check_ticket(draw, "7", no_series)
+  expect winnings.cents == 300
+  expect winnings.speech
+    == "Tres euros en total. Dos euros por el número completo. "
+      + "Un euro por el número completo de la segunda extracción."
+}
+
+test "a draw may begin with a byte order mark" {
+  expect check_ticket(draw_of(week_plan, "\u{feff}{monday}"), "55521", 3).cents == 600
+}
+
 test "a bad scan isn't taken for a losing ticket" {
   draw = coupon_draw()
   expect check_ticket(draw, "4721", 17) fails :wrong_length(5)

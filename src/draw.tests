@@ -101,3 +101,11 @@ test "a draw for another plan is refused, before any mistake in its other lines"
 test "Monday's draw is refused under the plan that has no limit" {
   expect draw_of(coupon_plan, monday) fails Mistake { line: 2, .. }
 }
+
+test "a missing end is reported first, then a second plan line, and then the wrong name" {
+  numbers = "main 04721 series 17\nextra 88311"
+  expect draw_mistake(week_plan, "plan friday\nplan daily\n{numbers}\nend")
+    == "2: 'plan' is given twice"
+  expect draw_mistake(week_plan, "plan friday\n{numbers}")
+    == "0: there's no 'end' line, so the file may have been cut short"
+}

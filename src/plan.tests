@@ -123,6 +123,12 @@ test "a drawn number can't be named plan, though a prize can" {
   expect plan_mistake("{three_prizes}prize plan 1 full of main\nend") == "accepted"
 }
 
+test "of several reserved names, end is reported first, and then date" {
+  expect plan_mistake("digits 1\ndrawn plan date end\nend")
+    == "2: a drawn number can't be named 'end'"
+  expect plan_mistake("digits 1\ndrawn plan date\nend") == "2: a drawn number can't be named 'date'"
+}
+
 fn limit_and_expiry(settings: Str) -> (Cents?, Days?) {
   plan = Plan.compile("{three_prizes}{settings}\nend")
   (plan.limit, plan.expires)
@@ -186,6 +192,13 @@ test "a bad prize or combination is refused" {
 
   expect plan_mistake("digits 5\ndrawn main\nprize a 1 full of main with series\nend")
     == "3: this prize needs a series, and the plan has no 'series' line"
+}
+
+test "an unknown name or an empty side isn't reported as a prize that combines with itself" {
+  one_prize = "digits 1\ndrawn n\nprize a 1 full of n\n"
+  expect plan_mistake("{one_prize}combine x x\nend") == "4: there's no prize named 'x'"
+  expect plan_mistake("{one_prize}combine {each("with a", "a with")}\nend")
+    == "4: expected 'combine PRIZE PRIZE...' or 'combine PRIZE... with PRIZE...'"
 }
 
 // Every list of up to three words, from `all` and the three prizes.

@@ -235,6 +235,12 @@ test "a ticket for tonight's draw is to be kept" {
     == "Cupón uno. Su fecha es posterior a hoy."
 }
 
+test "tonight's ticket is named by its position, after twenty good ones" {
+  var scans = List.filled_by(20, at => mon("55555", at + 1))
+  scans.push(scan_of("8/1/2027", "55555", 3))
+  expect refusal_heard(friday, both_draws(), scans) == "Cupón veintiuno. {keep_it}"
+}
+
 test "today's tickets are settled once today's draw is loaded" {
   scans = [scan_of("5/1/2027", "12345", 1)]
   expect settle("2027-01-05", both_draws(), scans).cents == 150
@@ -259,4 +265,21 @@ test "an amount that doesn't fit in 64 bits is refused, though a bad scan is nam
   expect refusal_heard(friday, draws, [mon("7", 1), mon("8", 1)]) == too_large
   expect refusal_heard(friday, draws, [mon("7", 1), mon("8", 1), mon("7", 2)])
     == "Cupón tres. {too_large}"
+}
+
+test "a ticket that wins too much to count is a bad scan, even if it's over the limit or expired" {
+  rich = """
+    digits 1
+    drawn n
+    prize huge 92233720368547758.07 full of n
+    prize cent 0.01 full of n
+    combine all
+    limit 250
+    expires 1
+    end
+    """
+
+  draws = [draw_of(rich, "date 2027-01-04\nn 7\nend")]
+  expect refusal_heard(each("2027-01-05", friday), draws, [scan_of("4/1/2027", "7", 0)])
+    == "Cupón uno. El importe es demasiado grande para calcularlo."
 }
