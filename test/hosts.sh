@@ -6,7 +6,7 @@ work=$(mktemp -d)
 trap 'rm -rf "$work"' EXIT
 
 stet build --lib c lottery.stet -o "$work/c"
-for program in vendor threads_test stack_test size_test settle_test; do
+for program in vendor threads_test stack_test size_test settle_test faults_test; do
   cc -g -Wall -Wextra -Werror -fsanitize=address,undefined -fno-sanitize-recover=all \
     -iquote "$work/c" "hosts/c/$program.c" "$work/c/lottery_rt.c" "$work/c/liblottery.a" \
     -pthread -o "$work/$program"
@@ -16,6 +16,7 @@ done
 "$work/stack_test"
 "$work/size_test"
 "$work/settle_test"
+"$work/faults_test"
 
 # Usage: expect STATUS OUTPUT [--range] ARGUMENT...
 expect() {

@@ -1,12 +1,11 @@
 // Several threads share sixty draws, and each settles ten thousand scans, with dates in both forms.
-// That has to be quick, and to agree with checking each ticket. Tonight's ticket has its own fault.
-#include "lottery.h"
+// That has to be quick, and to agree with checking each ticket.
+#include "testing.h"
 
 #include <assert.h>
 #include <pthread.h>
 #include <stdio.h>
 #include <stdlib.h>
-#include <string.h>
 #include <time.h>
 
 enum { THREADS = 4, DRAWS = 60, SCANS = 10000, DIFFERENT = 9000, LIMIT = 600, EXPIRED_DRAWS = 29 };
@@ -25,10 +24,6 @@ static const char plan_text[] =
 
 static lottery_Draw draws[DRAWS];
 static char dates[DRAWS][16], keyed_dates[DRAWS][16], numbers[DIFFERENT][16];
-
-static lottery_Bytes bytes(const char *text) {
-  return (lottery_Bytes){(const uint8_t *)text, strlen(text)};
-}
 
 static double cpu_seconds(void) {
   struct timespec now;
@@ -83,16 +78,6 @@ static void *settle_series(void *series) {
   return NULL;
 }
 
-// Returns the fault of a ticket for the last day, whose draw is left out.
-static lottery_Fault fault_without_last_draw(const char *today) {
-  lottery_Scan scan = {.date = bytes(dates[DRAWS - 1]), .number = bytes(numbers[0]), .series = 1};
-  lottery_SettlementOrSettlementRefusal settled = lottery_settle(
-    bytes(today), (lottery_DrawSlice){draws, DRAWS - 1}, (lottery_ScanSlice){&scan, 1});
-  assert(settled.kind == lottery_SettlementOrSettlementRefusal_failed);
-  assert(settled.failed.kind == lottery_SettlementRefusal_bad_scan);
-  return settled.failed.bad_scan.fault;
-}
-
 int main(void) {
   lottery_PlanOrMistake plan = lottery_compile_plan(bytes(plan_text));
   assert(plan.kind == lottery_PlanOrMistake_ok);
@@ -110,9 +95,6 @@ int main(void) {
 
   lottery_drop_Plan(&plan.ok);
   for (int at = 0; at < DIFFERENT; at++) snprintf(numbers[at], sizeof numbers[at], "%05d", at);
-
-  assert(fault_without_last_draw("2028-02-29").kind == lottery_Fault_no_result_yet);
-  assert(fault_without_last_draw("2028-03-01").kind == lottery_Fault_no_draw);
 
   pthread_t threads[THREADS];
   for (intptr_t at = 0; at < THREADS; at++) {

@@ -1,6 +1,6 @@
 // Checks a ticket under large plans with each form of `combine`. It has to be quick, and to take
 // memory in proportion to the plan's text.
-#include "lottery.h"
+#include "testing.h"
 
 #include <assert.h>
 #include <stdio.h>
@@ -10,10 +10,7 @@
 
 enum { PRIZES = 3000, MEMORY_PER_BYTE = 200, CPU_SECONDS = 5 };
 
-static lottery_Bytes bytes(const char *text) {
-  return (lottery_Bytes){(const uint8_t *)text, strlen(text)};
-}
-
+// The plan is kept to the end, so that its memory counts too.
 static void win_every_prize(const char *plan_text) {
   lottery_PlanOrMistake plan = lottery_compile_plan(bytes(plan_text));
   assert(plan.kind == lottery_PlanOrMistake_ok);

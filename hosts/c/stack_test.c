@@ -1,18 +1,13 @@
 // Totals the largest lottery, under a plan that splits it thousands of times, on a thread that has
 // only the stack that the header asks for.
-#include "lottery.h"
+#include "testing.h"
 
 #include <assert.h>
 #include <pthread.h>
 #include <stdio.h>
 #include <stdlib.h>
-#include <string.h>
 
 enum { PRIZES = 3000 };
-
-static lottery_Bytes bytes(const char *text) {
-  return (lottery_Bytes){(const uint8_t *)text, strlen(text)};
-}
 
 // Each prize is a euro for one ticket of its own, and one more prize looks at all twelve digits.
 static lottery_Draw crowded_draw(void) {
@@ -33,14 +28,10 @@ static lottery_Draw crowded_draw(void) {
   fputs("end", draw_file);
   fclose(plan_file);
   fclose(draw_file);
-  lottery_PlanOrMistake plan = lottery_compile_plan(bytes(plan_text));
-  assert(plan.kind == lottery_PlanOrMistake_ok);
-  lottery_DrawOrMistake draw = lottery_read_draw(&plan.ok, bytes(draw_text));
-  assert(draw.kind == lottery_DrawOrMistake_ok);
-  lottery_drop_Plan(&plan.ok);
+  lottery_Draw draw = draw_of(plan_text, draw_text);
   free(plan_text);
   free(draw_text);
-  return draw.ok;
+  return draw;
 }
 
 static void *total_everything(void *draw) {

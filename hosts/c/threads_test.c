@@ -1,11 +1,10 @@
 // Several threads share one draw. Each checks every ticket of a series, and compares their sum with
 // that series' total.
-#include "lottery.h"
+#include "testing.h"
 
 #include <assert.h>
 #include <pthread.h>
 #include <stdio.h>
-#include <string.h>
 
 enum { SERIES = 4 };
 
@@ -22,10 +21,6 @@ static const char plan_text[] =
   "end\n";
 
 static lottery_Draw draw;
-
-static lottery_Bytes bytes(const char *text) {
-  return (lottery_Bytes){(const uint8_t *)text, strlen(text)};
-}
 
 static void *check_series(void *argument) {
   int64_t series = (intptr_t)argument, cents = 0, winners = 0;
@@ -53,12 +48,7 @@ static void *check_series(void *argument) {
 }
 
 int main(void) {
-  lottery_PlanOrMistake plan = lottery_compile_plan(bytes(plan_text));
-  assert(plan.kind == lottery_PlanOrMistake_ok);
-  lottery_DrawOrMistake drawn = lottery_read_draw(&plan.ok, bytes("n 00000 series 2\nend"));
-  assert(drawn.kind == lottery_DrawOrMistake_ok);
-  lottery_drop_Plan(&plan.ok);
-  draw = drawn.ok;
+  draw = draw_of(plan_text, "n 00000 series 2\nend");
 
   pthread_t threads[SERIES];
   for (intptr_t at = 0; at < SERIES; at++) {
