@@ -65,3 +65,10 @@ expect_bad_scan 'Número no válido. Solo puede tener cifras.' '2027-01-04 04721
 expect_bad_scan 'Serie no válida. Van de la uno a la cincuenta y cinco.' '2027-01-04 04721' \
   '2027-01-04 04721 1 7' '2027-01-04 04721 1\00007' '2027-01-04 04721 +17' \
   '2027-01-04 55555 3\r2027-01-04 04721 17' '2027-01-04 04721 18446744073709551633'
+
+# A byte order mark may come before a draw, but not before a scan.
+mark='\0357\0273\0277'
+printf %b "$mark" | cat - examples/week/monday.draw > "$work/marked.draw"
+expect 0 "$paid\npay: 600 cents" \
+  settle '2027-01-04 55521 3\n' 2027-01-08 examples/week/coupon.plan "$work/marked.draw"
+expect 1 'say: Cupón uno. Fecha no válida.' settle "${mark}2027-01-04 55521 3\n" $week

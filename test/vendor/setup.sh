@@ -8,11 +8,24 @@ cut_scan='2027-01-04 04721 1'
 usage='usage: vendor PLAN DRAW NUMBER [SERIES]
        vendor --range PLAN DRAW NUMBER[-NUMBER] [SERIES[-SERIES]]
        vendor --settle TODAY PLAN DRAW [PLAN DRAW ...] < SCANS'
+expect 2 "$usage" vendor
 expect 2 "$usage" vendor $coupon
+expect 2 "$usage" vendor $coupon 04721 1 7
+expect 2 "$usage" vendor --range $coupon
+expect 2 "$usage" vendor --range $coupon 04721 1 7
 expect 2 "$usage" settle "$whole_scan"
 expect 2 "$usage" settle "$whole_scan" 2027-01-08
 expect 2 "$usage" settle "$whole_scan" $week examples/coupon.plan
 expect 2 "$usage" settle "$cut_scan" 2027-01-08
+
+# A plan or a draw that doesn't exist.
+missing="$work/missing: No such file or directory"
+expect 2 "$missing" vendor "$work/missing" examples/coupon.draw 55521 3
+expect 2 "$missing" vendor examples/coupon.plan "$work/missing" 55521 3
+for input in "$whole_scan" "$cut_scan"; do
+  expect 2 "$missing" settle "$input" 2027-01-08 "$work/missing" examples/week/monday.draw
+  expect 2 "$missing" settle "$input" 2027-01-08 examples/week/coupon.plan "$work/missing"
+done
 
 # A mistake names its file, and its line if it has one.
 good_plan=$(file_of 'digits 3' 'drawn n' 'prize p 1 last 2 of n' end)
