@@ -1,5 +1,6 @@
 // A small stand-in for the vendor's program. It takes a scan from its arguments, or a customer's
 // scans from standard input, and prints what the real one would speak, and the amount.
+// Its three jobs are check_ticket, total_range and settle, near the end of the file.
 #include "lottery.h"
 
 #include <ctype.h>
@@ -10,6 +11,8 @@
 #include <string.h>
 
 enum { ANSWERED = 0, REFUSED = 1, BAD_SETUP = 2 };
+
+// ---- Giving up ----
 
 static _Noreturn void exit_with_usage(void) {
   fputs("usage: vendor PLAN DRAW NUMBER [SERIES]\n", stderr);
@@ -30,6 +33,8 @@ static _Noreturn void exit_with_mistake(const char *path, lottery_Mistake *mista
   lottery_drop_Mistake(mistake);
   exit(BAD_SETUP);
 }
+
+// ---- Loading plans and draws ----
 
 // The caller frees the data.
 static lottery_Bytes read_all(FILE *file, const char *path) {
@@ -68,6 +73,22 @@ static lottery_Draw load_draw(const char *plan_path, const char *draw_path) {
   return draw.ok;
 }
 
+// The paths are a plan and then its draw, for each of the draws.
+static lottery_Draw *load_draws(char **paths, size_t count) {
+  lottery_Draw *draws = calloc(count, sizeof *draws);
+  if (!draws) exit_with_errno("draws");
+
+  for (size_t at = 0; at < count; at++) draws[at] = load_draw(paths[2 * at], paths[2 * at + 1]);
+  return draws;
+}
+
+static void free_draws(lottery_Draw *draws, size_t count) {
+  for (size_t at = 0; at < count; at++) lottery_drop_Draw(&draws[at]);
+  free(draws);
+}
+
+// ---- Reading scans ----
+
 static lottery_Bytes bytes(const char *text) {
   return (lottery_Bytes){(const uint8_t *)text, strlen(text)};
 }
@@ -76,6 +97,7 @@ static lottery_Bytes bytes(const char *text) {
 // do, since that's the series of every ticket in a lottery that has none.
 enum { UNREADABLE_SERIES = -1 };
 
+// The text is NULL if the series is left out.
 static int64_t parse_series(const char *text) {
   if (!text) return lottery_no_series;
 
@@ -86,52 +108,12 @@ static int64_t parse_series(const char *text) {
   return series;
 }
 
-// The library's text has no zero byte after it.
-static void speak(lottery_Text speech) { printf("say: %.*s\n", (int)speech.size, speech.data); }
-
-static int refuse(lottery_Text speech) {
-  speak(speech);
-  lottery_drop_Text(&speech);
-  return REFUSED;
-}
-
-static int check_ticket(const lottery_Draw *draw, const char *number, const char *series) {
-  lottery_WinningsOrRefusal won = lottery_check_ticket(draw, bytes(number), parse_series(series));
-  if (won.kind == lottery_WinningsOrRefusal_failed) {
-    return refuse(lottery_refusal_speech(&won.failed));
-  }
-
-  speak(won.ok.speech);
-  printf("won: %" PRId64 " cents\n", won.ok.cents);
-  lottery_drop_Winnings(&won.ok);
-  return ANSWERED;
-}
-
 // Cuts "FIRST-LAST" down to FIRST, and returns LAST. A single value is both.
 static char *split_range(char *text) {
   char *dash = text ? strchr(text, '-') : NULL;
   if (!dash) return text;
   *dash = '\0';
   return dash + 1;
-}
-
-static int total_range(const lottery_Draw *draw, char *numbers, char *series) {
-  char *last_number = split_range(numbers), *last_series = split_range(series);
-  lottery_TicketRange range = {
-    .first_number = bytes(numbers),
-    .last_number = bytes(last_number),
-    .first_series = parse_series(series),
-    .last_series = parse_series(last_series),
-  };
-  lottery_TotalOrRefusal total = lottery_total_range(draw, &range);
-  if (total.kind == lottery_TotalOrRefusal_failed) {
-    return refuse(lottery_refusal_speech(&total.failed));
-  }
-
-  speak(total.ok.speech);
-  printf("total: %" PRId64 " cents\n", total.ok.cents);
-  lottery_drop_Total(&total.ok);
-  return ANSWERED;
 }
 
 // Returns standard input as a string, which the caller frees. A zero byte would hide all that
@@ -147,6 +129,13 @@ static char *read_input(void) {
 
   text[input.size] = '\0';
   return text;
+}
+
+// Every real caller needs this check. What's left of a scan may be another ticket, as series 1 is
+// of series 17, and the library can't tell. So the last scan has to have its line end.
+static bool is_cut_short(const char *input) {
+  size_t size = strlen(input);
+  return size > 0 && input[size - 1] != '\n';
 }
 
 // Returns the first word, which is empty if there's none, and moves on to the next.
@@ -180,8 +169,47 @@ static lottery_ScanSlice split_scans(char *text) {
   return (lottery_ScanSlice){scans, count};
 }
 
-static int settle(const char *today, lottery_DrawSlice draws, lottery_ScanSlice scans) {
-  lottery_SettlementOrSettlementRefusal settled = lottery_settle(bytes(today), draws, scans);
+// ---- Answering ----
+
+// The library's text has no zero byte after it.
+static void speak(lottery_Text speech) { printf("say: %.*s\n", (int)speech.size, speech.data); }
+
+static int refuse(lottery_Text speech) {
+  speak(speech);
+  lottery_drop_Text(&speech);
+  return REFUSED;
+}
+
+static int refuse_cut_short(void) {
+  puts("say: Lectura incompleta. Vuelva a leer los cupones.");
+  return REFUSED;
+}
+
+// Each of these three speaks a result, frees it, and returns the exit status.
+
+static int announce_winnings(lottery_WinningsOrRefusal won) {
+  if (won.kind == lottery_WinningsOrRefusal_failed) {
+    return refuse(lottery_refusal_speech(&won.failed));
+  }
+
+  speak(won.ok.speech);
+  printf("won: %" PRId64 " cents\n", won.ok.cents);
+  lottery_drop_Winnings(&won.ok);
+  return ANSWERED;
+}
+
+static int announce_total(lottery_TotalOrRefusal total) {
+  if (total.kind == lottery_TotalOrRefusal_failed) {
+    return refuse(lottery_refusal_speech(&total.failed));
+  }
+
+  speak(total.ok.speech);
+  printf("total: %" PRId64 " cents\n", total.ok.cents);
+  lottery_drop_Total(&total.ok);
+  return ANSWERED;
+}
+
+static int announce_settlement(lottery_SettlementOrSettlementRefusal settled) {
   if (settled.kind == lottery_SettlementOrSettlementRefusal_failed) {
     return refuse(lottery_settlement_refusal_speech(&settled.failed));
   }
@@ -192,56 +220,71 @@ static int settle(const char *today, lottery_DrawSlice draws, lottery_ScanSlice 
   return ANSWERED;
 }
 
-static int settle_input(const char *today, lottery_DrawSlice draws, char *input) {
-  // What's left of a scan that's cut short may be another ticket, as series 1 is of series 17.
-  if (*input && input[strlen(input) - 1] != '\n') {
-    puts("say: Lectura incompleta. Vuelva a leer los cupones.");
-    return REFUSED;
-  }
+// ---- The three jobs ----
 
-  lottery_ScanSlice scans = split_scans(input);
-  int status = settle(today, draws, scans);
-  free((void *)scans.data);
-  return status;
-}
+// PLAN DRAW NUMBER [SERIES]
+static int check_ticket(int count, char **arguments) {
+  if (count != 3 && count != 4) exit_with_usage();
+  char *number = arguments[2], *series = count == 4 ? arguments[3] : NULL;
 
-static int run_settlement(int argc, char **argv) {
-  if (argc < 5 || argc % 2 == 0) exit_with_usage();
-  char *today = argv[2], **paths = argv + 3;
-
-  size_t count = (size_t)(argc - 3) / 2;
-  lottery_Draw *draws = calloc(count, sizeof *draws);
-  if (!draws) exit_with_errno("draws");
-  for (size_t at = 0; at < count; at++) draws[at] = load_draw(paths[2 * at], paths[2 * at + 1]);
-
-  char *input = read_input();
-  int status = settle_input(today, (lottery_DrawSlice){draws, count}, input);
-  free(input);
-  for (size_t at = 0; at < count; at++) lottery_drop_Draw(&draws[at]);
-  free(draws);
-  return status;
-}
-
-static int run_check(int argc, char **argv) {
-  // The vendor asks for a range. If a dash in a scan could, a garbled ticket would be totaled.
-  bool is_range = argc > 1 && strcmp(argv[1], "--range") == 0;
-  if (is_range) {
-    argc--;
-    argv++;
-  }
-
-  if (argc != 4 && argc != 5) exit_with_usage();
-  char *number = argv[3], *series = argv[4];  // The series is NULL if it's left out.
-
-  lottery_Draw draw = load_draw(argv[1], argv[2]);
-  int status = is_range ? total_range(&draw, number, series) : check_ticket(&draw, number, series);
+  lottery_Draw draw = load_draw(arguments[0], arguments[1]);
+  int status = announce_winnings(lottery_check_ticket(&draw, bytes(number), parse_series(series)));
   lottery_drop_Draw(&draw);
   return status;
 }
 
+// PLAN DRAW NUMBER[-NUMBER] [SERIES[-SERIES]]
+static int total_range(int count, char **arguments) {
+  if (count != 3 && count != 4) exit_with_usage();
+  char *numbers = arguments[2], *series = count == 4 ? arguments[3] : NULL;
+
+  char *last_number = split_range(numbers), *last_series = split_range(series);
+  lottery_TicketRange range = {
+    .first_number = bytes(numbers),
+    .last_number = bytes(last_number),
+    .first_series = parse_series(series),
+    .last_series = parse_series(last_series),
+  };
+  lottery_Draw draw = load_draw(arguments[0], arguments[1]);
+  int status = announce_total(lottery_total_range(&draw, &range));
+  lottery_drop_Draw(&draw);
+  return status;
+}
+
+// TODAY PLAN DRAW [PLAN DRAW ...], with the scans on standard input
+static int settle(int count, char **arguments) {
+  if (count < 3 || count % 2 == 0) exit_with_usage();
+  char *today = arguments[0], **paths = arguments + 1;
+
+  size_t draw_count = (size_t)(count - 1) / 2;
+  lottery_Draw *draws = load_draws(paths, draw_count);
+  char *input = read_input();
+
+  int status;
+  if (is_cut_short(input)) {
+    status = refuse_cut_short();
+  } else {
+    lottery_ScanSlice scans = split_scans(input);
+    lottery_DrawSlice all_draws = {draws, draw_count};
+    status = announce_settlement(lottery_settle(bytes(today), all_draws, scans));
+    free((void *)scans.data);
+  }
+
+  free(input);
+  free_draws(draws, draw_count);
+  return status;
+}
+
+// The vendor asks for a range. If a dash in a scan could, a garbled ticket would be totaled.
+static int run_job(int argc, char **argv) {
+  if (argc < 2) exit_with_usage();
+  if (strcmp(argv[1], "--settle") == 0) return settle(argc - 2, argv + 2);
+  if (strcmp(argv[1], "--range") == 0) return total_range(argc - 2, argv + 2);
+  return check_ticket(argc - 1, argv + 1);
+}
+
 int main(int argc, char **argv) {
-  bool is_settlement = argc > 1 && strcmp(argv[1], "--settle") == 0;
-  int status = is_settlement ? run_settlement(argc, argv) : run_check(argc, argv);
+  int status = run_job(argc, argv);
   if (fflush(stdout) != 0 || ferror(stdout)) exit_with_errno("standard output");
   return status;
 }
