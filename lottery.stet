@@ -6,6 +6,7 @@
 must not panic
 
 import ./src/blocks { Block, sum_over }
+import ./src/checking
 import ./src/counting
 import ./src/dates { Date, read_date, read_scan_date }
 import ./src/draw { Draw, Drawn, are_complete, are_written_in, every_line_is_needed, gives_date }
@@ -17,6 +18,7 @@ import ./src/scans { Coupon, Scan, SettlementRefusal, Verdict, cents_to_pay, jud
 import ./src/settling
 import ./src/speech
 import ./src/tickets { Refusal }
+import ./src/winning
 
 // Pass this as the series when the plan has none.
 export const no_series = tickets.no_series
@@ -147,7 +149,7 @@ pub proof fn cutting_never_changes_a_draw(plan: Plan, text: [u8], size: Size) {
 // any leading zeros.
 export fn check_ticket(draw: Draw, number: [u8], series: Int) -> Winnings fails Refusal {
   spec format = draw.plan.format
-  spec owed = draw.cents_for(value_of_digits(number, 10), series)
+  spec owed = winning.cents_for(draw, value_of_digits(number, 10), series)
 
   // Every ticket that exists gets an answer, if its amount fits, and the awards add up to it.
   claim succeeds
@@ -163,7 +165,7 @@ export fn check_ticket(draw: Draw, number: [u8], series: Int) -> Winnings fails 
 
   // The awards are exactly the prizes that the ticket wins, and those are the ones that are spoken.
   claim if succeeds {
-    won = draw.prizes_won(format.read_ticket(number, series))
+    won = winning.prizes_won(draw, format.read_ticket(number, series))
     result.awards.size == won.size
       and (every at, award in result.awards {
         award.name == won[at].name and award.cents == won[at].cents
@@ -173,7 +175,7 @@ export fn check_ticket(draw: Draw, number: [u8], series: Int) -> Winnings fails 
 
   // A customer never gets less than a prize that they match, or anything if they match none.
   claim if succeeds {
-    draw.is_fair(format.read_ticket(number, series), result.cents)
+    winning.is_fair(draw, format.read_ticket(number, series), result.cents)
   }
 
   // The amount is spoken first.
@@ -184,10 +186,10 @@ export fn check_ticket(draw: Draw, number: [u8], series: Int) -> Winnings fails 
   claim terminates
 
   ticket = draw.plan.format.read_ticket(number, series)
-  paid = draw.paid_to(ticket)
+  paid = checking.paid_to(draw, ticket)
   cents = total_cents(paid) else fail :too_large
-  prizes = draw.prizes_of(paid)
-  prove prizes == draw.prizes_won(ticket)
+  prizes = checking.prizes_of(draw, paid)
+  prove prizes == winning.prizes_won(draw, ticket)
   Winnings {
     cents,
     awards: prizes.map(prize => Award { name: prize.name, cents: prize.cents }),
@@ -201,7 +203,7 @@ export fn total_range(draw: Draw, range: TicketRange) -> Total fails Refusal {
   spec low = value_of_digits(range.first_number, 10)
   spec high = value_of_digits(range.last_number, 10)
   spec owed = sum_over(low, high, range.first_series, range.last_series, (number, series) => {
-    draw.cents_for(number, series)
+    winning.cents_for(draw, number, series)
   })
 
   // The total is the sum of what check_ticket gives for each ticket.
@@ -215,7 +217,7 @@ export fn total_range(draw: Draw, range: TicketRange) -> Total fails Refusal {
   claim if succeeds {
     result.winners
       == sum_over(low, high, range.first_series, range.last_series, (number, series) => {
-        if draw.cents_for(number, series) > 0 { 1 } else { 0 }
+        if winning.cents_for(draw, number, series) > 0 { 1 } else { 0 }
       })
   }
 
@@ -263,11 +265,11 @@ export fn total_range(draw: Draw, range: TicketRange) -> Total fails Refusal {
 
   spec combinations = draw.plan.combinations
   proof counting.measure_of_whole_range(:cents, draw.offers, combinations, block, (n, s) => {
-    draw.cents_for(n, s)
+    winning.cents_for(draw, n, s)
   })
 
   proof counting.measure_of_whole_range(:winners, draw.offers, combinations, block, (n, s) => {
-    if draw.cents_for(n, s) > 0 { 1 } else { 0 }
+    if winning.cents_for(draw, n, s) > 0 { 1 } else { 0 }
   })
 
   tally = counting.tally(draw.offers, draw.plan.combinations, block) else fail :too_large

@@ -1,15 +1,13 @@
-// Reads a draw's results, and applies them to a plan's prizes.
+// Reads a draw's results from their text. README.md describes the lines.
 
 part proofs/draw
 
 import ./dates { Date, read_date, spells_date }
 import ./grammar { gives_name }
 import ./lines { Line, Mistake, is_digits, missing_line, only_line, read_lines }
-import ./payout {
-  Offer, can_combine, cents_won, chosen, is_most_valuable_first, matched, paid_offers,
-}
-import ./plan { Plan, Prize }
-import ./tickets { Format, Number, Series, Ticket, no_series, ten_to }
+import ./payout { Offer, is_most_valuable_first }
+import ./plan { Plan }
+import ./tickets { Format, Number, Series, no_series, ten_to }
 
 // One number that was drawn. Its series may be left out if no prize needs it.
 pub data Drawn { number: Number, series: Series? }
@@ -181,69 +179,4 @@ fn offer_for(plan: Plan, results: [Drawn], id: Size) -> Offer {
     numbers: prize.rule.winning_numbers(plan.format.digits, drawn.number),
     series: if prize.needs_series { drawn.series } else { none },
   }
-}
-
-pub fn Draw.paid_to(self, ticket: Ticket) -> List<Offer> {
-  proved require ticket.number < ten_to(@plan.format.digits)
-  claim @is_fair(ticket, result.sum(offer => offer.cents))
-  claim result.map(offer => Int(offer.prize)) == @ids_won(ticket)
-
-  proof offers_paid_are_prizes_won(self, ticket, @offers.size)
-  prove every id, offer in @offers {
-    offer.matches(ticket.number, ticket.series) == @matches(ticket, id)
-  }
-
-  paid_offers(@offers, @plan.combinations, ticket)
-}
-
-pub fn Draw.prizes_of(self, offers: [Offer]) -> List<Prize> {
-  proved require every offer in offers { @offers.has(offer) }
-  claim result.sum(prize => prize.cents) == offers.sum(offer => offer.cents)
-
-  offers.map(offer => @plan.prizes[offer.prize])
-}
-
-// Says whether a ticket matches one of the plan's prizes, straight from the plan and the results.
-pub spec fn Draw.matches(self, ticket: Ticket, id: Int) -> Bool {
-  prize = @plan.prizes.get(id) else return false
-  drawn = @results.get(prize.extraction) else return false
-  prize.rule.accepts(@plan.format.digits, drawn.number, ticket.number)
-    and (not prize.needs_series or drawn.series == ticket.series)
-}
-
-// A ticket wins each prize that it matches, unless it wins a better one that doesn't combine with
-// it. The plan lists the better first: the more valuable, or of equal ones, the first written.
-pub spec fn Draw.wins(self, ticket: Ticket, id: Int) -> Bool {
-  decreases max(id, 0)
-
-  @matches(ticket, id) and every better in 0..id {
-    if @wins(ticket, better) { can_combine(@plan.combinations, better, id) }
-  }
-}
-
-// The position in the plan of each prize that a ticket wins, with the best first.
-pub spec fn Draw.ids_won(self, ticket: Ticket) -> [Int] {
-  range_list(0, @plan.prizes.size).filter(id => @wins(ticket, id))
-}
-
-pub spec fn Draw.prizes_won(self, ticket: Ticket) -> [Prize] {
-  @ids_won(ticket).map(id => @plan.prizes[id])
-}
-
-// The amount is no less than any prize that the ticket matches, and is nothing if it matches none.
-pub spec fn Draw.is_fair(self, ticket: Ticket, cents: Int) -> Bool {
-  (every id, prize in @plan.prizes {
-    if @matches(ticket, id) { cents >= prize.cents }
-  }) and (cents == 0 or any id in 0..@plan.prizes.size { @matches(ticket, id) })
-}
-
-pub spec fn Draw.cents_for(self, number: Int, series: Int) -> Int {
-  cents_won(@offers, @plan.combinations, number, series)
-}
-
-// Each offer is worth what the plan says, and goes to exactly the tickets that match its prize.
-pub proof fn offers_follow_the_plan(draw: Draw, ticket: Ticket, id: Size) {
-  require id < draw.offers.size, ticket.number < ten_to(draw.plan.format.digits)
-  claim draw.offers[id].prize == id and draw.offers[id].cents == draw.plan.prizes[id].cents
-  claim draw.offers[id].matches(ticket.number, ticket.series) == draw.matches(ticket, id)
 }

@@ -2,6 +2,7 @@
 
 import time
 
+import ./checking
 import ./dates { Date, read_scan_date }
 import ./draw { Draw }
 import ./payout { Cents, total_cents }
@@ -148,7 +149,7 @@ fn judge(today: Date, draws: [Draw], positions: Map<Date, Size>, coupon: Coupon)
     fail :bad_ticket(why)
   }
 
-  cents = total_cents(draw.paid_to(ticket)) else fail :bad_ticket(:too_large)
+  cents = total_cents(checking.paid_to(draw, ticket)) else fail :bad_ticket(:too_large)
   Verdict { outcome: outcome_of(draw.plan, age, cents), cents }
 }
 

@@ -4,6 +4,7 @@
 import ./dates { Date, read_date, read_scan_date }
 import ./draw { Draw }
 import ./scans { BadScan, Coupon, Fault, Scan, SettlementRefusal, Verdict }
+import ./winning
 
 pub spec fn have_own_dates(draws: [Draw]) -> Bool {
   every j in 0..draws.size {
@@ -24,7 +25,7 @@ pub spec fn is_for(coupon: Coupon, draw: Draw) -> Bool {
 
 // This is the amount that checking the ticket gives.
 pub spec fn cents_won(coupon: Coupon, draw: Draw) -> Int {
-  draw.cents_for(value_of_digits(coupon.number, 10), coupon.series)
+  winning.cents_for(draw, value_of_digits(coupon.number, 10), coupon.series)
 }
 
 pub spec fn is_good(coupon: Coupon, today: Date, draws: [Draw]) -> Bool {
