@@ -9,7 +9,7 @@ import ./src/blocks { Block, sum_over }
 import ./src/checking
 import ./src/counting
 import ./src/dates { Date, read_date, read_scan_date }
-import ./src/draw { Draw, Drawn, are_complete, are_written_in, every_line_is_needed, gives_date }
+import ./src/draw { Draw, Drawn, are_complete, every_line_is_needed }
 import ./src/grammar
 import ./src/lines { Mistake, read_lines }
 import ./src/payout { Cents, total_cents }
@@ -79,17 +79,17 @@ export fn read_draw(plan: Plan, text: [u8]) -> Draw fails Mistake {
   claim if succeeds {
     identical(result.plan, plan)
       and read_lines(text) returns written
-      and are_written_in(result.results, plan, written)
-      and gives_date(written, result.date)
+      and grammar.gives_results(written, result.results, plan)
+      and grammar.gives_date(written, result.date)
       and grammar.gives_name(written, result.plan_name)
   }
 
   // A text that gives all that the plan needs is never refused.
   claim every results: List<Drawn>, date: Date? {
     if read_lines(text) returns written
-        and are_written_in(results, plan, written)
+        and grammar.gives_results(written, results, plan)
         and are_complete(results, plan)
-        and gives_date(written, date)
+        and grammar.gives_date(written, date)
         and grammar.gives_name(written, plan.name) {
       succeeds
     }
@@ -107,6 +107,14 @@ pub proof fn plans_are_never_mixed_up(plan_text: [u8], draw_text: [u8], words: L
       and read_lines(draw_text) returns in_draw
       and (any line in in_plan { line.keyword == "plan" and line.arguments == words })
         == (any line in in_draw { line.keyword == "plan" and line.arguments == words })
+  }
+
+  if compile_plan(plan_text) returns plan
+      and read_draw(plan, draw_text) succeeds
+      and read_lines(plan_text) returns in_plan
+      and read_lines(draw_text) returns in_draw {
+    grammar.plan_line_is_the_name(in_plan, plan.name, words)
+    grammar.plan_line_is_the_name(in_draw, plan.name, words)
   }
 }
 

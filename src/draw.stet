@@ -2,9 +2,9 @@
 
 part proofs/draw
 
-import ./dates { Date, read_date, spells_date }
-import ./grammar { gives_name }
-import ./lines { Line, Mistake, is_digits, missing_line, only_line, read_lines }
+import ./dates { Date, read_date }
+import ./grammar
+import ./lines { Line, Mistake, missing_line, only_line, read_lines }
 import ./payout { Offer, is_most_valuable_first }
 import ./plan { Plan }
 import ./tickets { Format, Number, Series, no_series, ten_to }
@@ -38,53 +38,20 @@ pub spec fn are_complete(results: [Drawn], plan: Plan) -> Bool {
     }
 }
 
-// The lines give each of the plan's drawn numbers once, and say nothing else but the date and the
-// plan's name.
-pub spec fn are_written_in(results: [Drawn], plan: Plan, all_lines: [Line]) -> Bool {
-  results.size == plan.extractions.size
-    and (every line in all_lines {
-      line.keyword is "date" | "plan" or plan.extractions.has(line.keyword)
-    })
-    and every at, name in plan.extractions {
-      results[at].is_written_in(all_lines, name, plan.format)
-    }
-}
-
-pub spec fn gives_date(all_lines: [Line], date: Date?) -> Bool {
-  day = date else return every line in all_lines { line.keyword != "date" }
-  all_lines.count(line => line.keyword == "date") == 1 and every line in all_lines {
-    if line.keyword == "date" { line.arguments is [word] and spells_date(word, day) }
-  }
-}
-
-spec fn Drawn.is_written_in(self, all_lines: [Line], name: Str, format: Format) -> Bool {
-  all_lines.count(line => line.keyword == name) == 1 and every line in all_lines {
-    if line.keyword == name { @is_written_as(line.arguments, format) }
-  }
-}
-
-spec fn Drawn.is_written_as(self, words: [Text], format: Format) -> Bool {
-  [number, ..] = words else return false
-  if not format.has_number(number) or @number != value_of_digits(number, 10) { return false }
-  series = @series else return words.size == 1
-  [_, "series", word] = words else return false
-  is_digits(word) and series == value_of_digits(word, 10) and 1 <= series <= format.last_series
-}
-
 pub fn Draw.read(plan: Plan, text: [u8]) -> Draw fails Mistake {
   Draw.from_lines(plan, read_lines(text))
 }
 
 fn Draw.from_lines(plan: Plan, all_lines: [Line]) -> Draw {
   claim if succeeds { identical(result.plan, plan) }
-  claim if succeeds { are_written_in(result.results, plan, all_lines) }
-  claim if succeeds { gives_date(all_lines, result.date) }
-  claim if succeeds { gives_name(all_lines, result.plan_name) }
+  claim if succeeds { grammar.gives_results(all_lines, result.results, plan) }
+  claim if succeeds { grammar.gives_date(all_lines, result.date) }
+  claim if succeeds { grammar.gives_name(all_lines, result.plan_name) }
   claim every results: List<Drawn>, date: Date? {
-    if are_written_in(results, plan, all_lines)
+    if grammar.gives_results(all_lines, results, plan)
         and are_complete(results, plan)
-        and gives_date(all_lines, date)
-        and gives_name(all_lines, plan.name) {
+        and grammar.gives_date(all_lines, date)
+        and grammar.gives_name(all_lines, plan.name) {
       succeeds
     }
   }
@@ -118,7 +85,7 @@ fn Draw.from_lines(plan: Plan, all_lines: [Line]) -> Draw {
 
 // Refuses a draw that's for another plan.
 fn read_plan_line(all_lines: [Line], plan: Plan) -> Text? {
-  claim succeeds == gives_name(all_lines, plan.name)
+  claim succeeds == grammar.gives_name(all_lines, plan.name)
   claim if succeeds { result == plan.name }
 
   line = only_line(all_lines, "plan") else {
@@ -136,9 +103,9 @@ fn read_plan_line(all_lines: [Line], plan: Plan) -> Text? {
 }
 
 fn read_date_line(all_lines: [Line]) -> Date? {
-  claim if succeeds { gives_date(all_lines, result) }
+  claim if succeeds { grammar.gives_date(all_lines, result) }
   claim every date: Date? {
-    if gives_date(all_lines, date) { succeeds }
+    if grammar.gives_date(all_lines, date) { succeeds }
   }
 
   line = try only_line(all_lines, "date")
@@ -150,9 +117,9 @@ fn read_date_line(all_lines: [Line]) -> Date? {
 
 fn read_drawn(line: Line, format: Format) -> Drawn {
   claim if succeeds { result.number < ten_to(format.digits) }
-  claim if succeeds { result.is_written_as(line.arguments, format) }
+  claim if succeeds { grammar.spells_drawn(line.arguments, result, format) }
   claim every drawn: Drawn {
-    if drawn.is_written_as(line.arguments, format) { succeeds and result == drawn }
+    if grammar.spells_drawn(line.arguments, drawn, format) { succeeds and result == drawn }
   }
 
   if line.arguments is not [_] | [_, "series", _] {

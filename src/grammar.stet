@@ -1,8 +1,10 @@
-// What each line of a plan means, as README.md describes it. Only claims use this. It's kept apart
-// from the code that reads a plan, so that one slip can't change both.
+// What each line of a plan or a draw means, as README.md describes it. Only claims use this. It's
+// kept apart from the code that reads them, so that one slip can't change both.
 
 part proofs/grammar
 
+import ./dates { Date, spells_date }
+import ./draw { Drawn }
 import ./lines { Line, is_digits }
 import ./payout { Cents, Combination, can_combine }
 import ./plan { Days, Plan, Prize, max_days }
@@ -11,6 +13,31 @@ import ./tickets { Format, max_digits, max_series }
 
 // "Every plan is accepted" ranges over the Format and Days types, which take these limits.
 claim max_digits == 12 and max_series == 999_999 and max_days == 3650
+
+// ---- Both kinds of file ----
+
+// Exactly one line has this keyword, and the words after it are right.
+spec fn has_one_line(all_lines: [Line], keyword: Str, are_right: fn([Text]) -> Bool) -> Bool {
+  all_lines.count(line => line.keyword == keyword) == 1 and every line in all_lines {
+    if line.keyword == keyword { are_right(line.arguments) }
+  }
+}
+
+spec fn has_no_line(all_lines: [Line], keyword: Str) -> Bool {
+  every line in all_lines { line.keyword != keyword }
+}
+
+// A plan gives its own name, and a draw gives its plan's.
+pub spec fn gives_name(all_lines: [Line], name: Text?) -> Bool {
+  given = name else return has_no_line(all_lines, "plan")
+  has_one_line(all_lines, "plan", words => words is [word] and word == given)
+}
+
+spec fn spells_count(word: [u8], count: Int) -> Bool {
+  is_digits(word) and count == value_of_digits(word, 10) and count >= 1
+}
+
+// ---- Plans ----
 
 // The lines say all that's in the plan, and nothing else.
 pub spec fn gives_plan(all_lines: [Line], plan: Plan) -> Bool {
@@ -28,49 +55,31 @@ pub spec fn gives_plan(all_lines: [Line], plan: Plan) -> Bool {
     and gives_expiry(all_lines, plan.expires)
 }
 
-pub spec fn gives_name(all_lines: [Line], name: Text?) -> Bool {
-  given = name else return every line in all_lines { line.keyword != "plan" }
-  all_lines.count(line => line.keyword == "plan") == 1 and every line in all_lines {
-    if line.keyword == "plan" { line.arguments is [word] and word == given }
-  }
-}
-
 pub spec fn gives_format(all_lines: [Line], format: Format) -> Bool {
   gives_setting(all_lines, "digits", format.digits)
     and if format.last_series == 0 {
-      every line in all_lines { line.keyword != "series" }
+      has_no_line(all_lines, "series")
     } else {
       gives_setting(all_lines, "series", format.last_series)
     }
 }
 
 pub spec fn gives_limit(all_lines: [Line], limit: Cents?) -> Bool {
-  cents = limit else return every line in all_lines { line.keyword != "limit" }
-  all_lines.count(line => line.keyword == "limit") == 1 and every line in all_lines {
-    if line.keyword == "limit" { line.arguments is [word] and spells_euros(word, cents) }
-  }
+  cents = limit else return has_no_line(all_lines, "limit")
+  has_one_line(all_lines, "limit", words => words is [word] and spells_euros(word, cents))
 }
 
 pub spec fn gives_expiry(all_lines: [Line], expires: Days?) -> Bool {
-  days = expires else return every line in all_lines { line.keyword != "expires" }
+  days = expires else return has_no_line(all_lines, "expires")
   gives_setting(all_lines, "expires", days)
 }
 
 spec fn gives_setting(all_lines: [Line], keyword: Str, count: Int) -> Bool {
-  all_lines.count(line => line.keyword == keyword) == 1 and every line in all_lines {
-    if line.keyword == keyword { line.arguments is [word] and spells_count(word, count) }
-  }
-}
-
-spec fn spells_count(word: [u8], count: Int) -> Bool {
-  is_digits(word) and count == value_of_digits(word, 10) and count >= 1
+  has_one_line(all_lines, keyword, words => words is [word] and spells_count(word, count))
 }
 
 pub spec fn gives_extractions(all_lines: [Line], names: [Text]) -> Bool {
-  all_lines.count(line => line.keyword == "drawn") == 1
-    and (every line in all_lines {
-      if line.keyword == "drawn" { line.arguments == names }
-    })
+  has_one_line(all_lines, "drawn", words => words == names)
     and names.size >= 1
     and not names.has("end")
     and not names.has("date")
@@ -242,4 +251,35 @@ pub spec fn puts_with(words: [Text], one: Prize, other: Prize) -> Bool {
 
 pub spec fn mentions(words: [Text], prize: Prize) -> Bool {
   words.has(prize.name) or words.has("all")
+}
+
+// ---- Draws ----
+
+// The lines give each of the plan's drawn numbers once, and say nothing else but the date and the
+// plan's name.
+pub spec fn gives_results(all_lines: [Line], results: [Drawn], plan: Plan) -> Bool {
+  results.size == plan.extractions.size
+    and (every line in all_lines {
+      line.keyword is "date" | "plan" or plan.extractions.has(line.keyword)
+    })
+    and every at, name in plan.extractions {
+      gives_drawn(all_lines, name, results[at], plan.format)
+    }
+}
+
+spec fn gives_drawn(all_lines: [Line], name: Str, drawn: Drawn, format: Format) -> Bool {
+  has_one_line(all_lines, name, words => spells_drawn(words, drawn, format))
+}
+
+// The words are NUMBER, and then `series SERIES` if there is one.
+pub spec fn spells_drawn(words: [Text], drawn: Drawn, format: Format) -> Bool {
+  [number, ..] = words else return false
+  if not format.has_number(number) or drawn.number != value_of_digits(number, 10) { return false }
+  series = drawn.series else return words.size == 1
+  words is [_, "series", word] and spells_count(word, series) and series <= format.last_series
+}
+
+pub spec fn gives_date(all_lines: [Line], date: Date?) -> Bool {
+  day = date else return has_no_line(all_lines, "date")
+  has_one_line(all_lines, "date", words => words is [word] and spells_date(word, day))
 }

@@ -5,8 +5,8 @@ part of draw
 // Only the date and the plan's name are optional, and a cut can't make `end` out of those lines.
 pub proof fn every_line_is_needed(left: Draw, whole: Draw, kept: [Line], written: [Line]) {
   require kept.is_prefix_of(written), identical(left.plan, whole.plan)
-  require are_written_in(left.results, left.plan, kept)
-  require are_written_in(whole.results, whole.plan, written)
+  require grammar.gives_results(kept, left.results, left.plan)
+  require grammar.gives_results(written, whole.results, whole.plan)
   require if kept.size < written.size { written[kept.size].keyword is not "date" | "plan" }
   claim kept == written
 
