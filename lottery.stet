@@ -75,13 +75,14 @@ export fn compile_plan(text: [u8]) -> Plan fails Mistake {
 
 // Reads a draw's results from their text. The draw doesn't refer to the plan or the text afterward.
 export fn read_draw(plan: Plan, text: [u8]) -> Draw fails Mistake {
-  // The draw has the plan's prizes, and the name, date, numbers and series that the text gives.
+  // The draw has the plan's prizes, and the date, numbers and series that the text gives. The text
+  // gives the plan's name, or none if the plan has none.
   claim if succeeds {
     identical(result.plan, plan)
       and read_lines(text) returns written
       and grammar.gives_results(written, result.results, plan)
       and grammar.gives_date(written, result.date)
-      and grammar.gives_name(written, result.plan_name)
+      and grammar.gives_name(written, plan.name)
   }
 
   // A text that gives all that the plan needs is never refused.

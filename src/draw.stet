@@ -15,16 +15,12 @@ pub data Drawn { number: Number, series: Series? }
 // One draw's results, with its own copy of the plan.
 pub type Draw {
   pub readonly plan: Plan,
-  // The plan that the draw says it's for, or none if it doesn't say.
-  pub readonly plan_name: Text?,
   // Only a settlement needs this.
   pub readonly date: Date?,
   pub readonly results: List<Drawn>,
   // There's one for each of the plan's prizes.
   pub readonly offers: List<Offer>,
 }
-  // A draw is never used with a plan whose name differs from its own.
-  claim @plan_name == @plan.name
   claim are_complete(@results, @plan)
   claim @offers.size == @plan.prizes.size
   claim every id in 0..@offers.size { @offers[id] == offer_for(@plan, @results, id) }
@@ -46,7 +42,7 @@ fn Draw.from_lines(plan: Plan, all_lines: [Line]) -> Draw {
   claim if succeeds { identical(result.plan, plan) }
   claim if succeeds { grammar.gives_results(all_lines, result.results, plan) }
   claim if succeeds { grammar.gives_date(all_lines, result.date) }
-  claim if succeeds { grammar.gives_name(all_lines, result.plan_name) }
+  claim if succeeds { grammar.gives_name(all_lines, plan.name) }
   claim every results: List<Drawn>, date: Date? {
     if grammar.gives_results(all_lines, results, plan)
         and are_complete(results, plan)
@@ -57,7 +53,7 @@ fn Draw.from_lines(plan: Plan, all_lines: [Line]) -> Draw {
   }
 
   // Under the wrong plan, any other mistake would only mislead.
-  plan_name = read_plan_line(all_lines, plan)
+  check_plan_name(all_lines, plan)
   for line in all_lines {
     if line.keyword is not "date" | "plan" and not plan.extractions.has(line.keyword) {
       fail line.mistake("'{line.keyword}' isn't a drawn number")
@@ -80,26 +76,23 @@ fn Draw.from_lines(plan: Plan, all_lines: [Line]) -> Draw {
   }
 
   offers = List.filled_by(plan.prizes.size, id => offer_for(plan, results, id))
-  Draw { plan, plan_name, date, results, offers }
+  Draw { plan, date, results, offers }
 }
 
 // Refuses a draw that's for another plan.
-fn read_plan_line(all_lines: [Line], plan: Plan) -> Text? {
+fn check_plan_name(all_lines: [Line], plan: Plan) {
   claim succeeds == grammar.gives_name(all_lines, plan.name)
-  claim if succeeds { result == plan.name }
 
   line = only_line(all_lines, "plan") else {
-    wanted = try plan.name
+    wanted = plan.name else return
     fail Mistake { line: 0, message: "there's no 'plan' line, but the plan is named '{wanted}'" }
   }
 
-  name = line.read_name()
+  name = line.only_argument("NAME")
   wanted = plan.name else fail line.mistake("this draw is for '{name}', but the plan has no name")
   if name != wanted {
     fail line.mistake("this draw is for '{name}', but the plan is named '{wanted}'")
   }
-
-  name
 }
 
 fn read_date_line(all_lines: [Line]) -> Date? {
@@ -109,7 +102,7 @@ fn read_date_line(all_lines: [Line]) -> Date? {
   }
 
   line = try only_line(all_lines, "date")
-  [word] = line.arguments else fail line.mistake("expected 'date YYYY-MM-DD'")
+  word = line.only_argument("YYYY-MM-DD")
   date = read_date(word)
     else fail line.mistake("expected a real day from 2000-01-01 to 9999-12-31, not '{word}'")
   date

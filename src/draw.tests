@@ -71,7 +71,7 @@ test "a draw may name its plan, on any line" {
   plan = Plan.compile("plan daily\n{with_series}")
   var lines: List<Text> = ["date 2027-01-04", "main 04721 series 17", "extra 00009", "end"]
   lines.insert(each(0..4), "plan daily")
-  expect Draw.read(plan, lines.join("\n")).plan_name == "daily"
+  expect Draw.read(plan, lines.join("\n")).plan.name == "daily"
 }
 
 test "a bad plan line is refused" {

@@ -134,9 +134,10 @@ pub fn Line.read_count(self, word: Str, most: Int) -> Int fails Mistake {
   fail @mistake("expected a number from 1 to {most}, not '{word}'")
 }
 
-pub fn Line.read_name(self) -> Text fails Mistake {
-  [name] = @arguments else fail @mistake("expected '{@keyword} NAME'")
-  name
+// Returns the one word after the keyword. The placeholder stands for it in a mistake's message.
+pub fn Line.only_argument(self, placeholder: Str) -> Str fails Mistake {
+  [word] = @arguments else fail @mistake("expected '{@keyword} {placeholder}'")
+  word
 }
 
 pub fn missing_line(keyword: Str) -> Mistake {

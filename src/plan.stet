@@ -93,7 +93,7 @@ fn read_name(all_lines: [Line]) -> Text? {
   }
 
   line = try only_line(all_lines, "plan")
-  line.read_name()
+  line.only_argument("NAME")
 }
 
 fn read_format(all_lines: [Line]) -> Format {
@@ -115,8 +115,7 @@ fn read_limit(all_lines: [Line]) -> Cents? {
   }
 
   line = try only_line(all_lines, "limit")
-  [amount] = line.arguments else fail line.mistake("expected 'limit EUROS'")
-  read_amount(line, amount)
+  read_amount(line, line.only_argument("EUROS"))
 }
 
 fn read_expiry(all_lines: [Line]) -> Days? {
@@ -132,8 +131,7 @@ fn read_expiry(all_lines: [Line]) -> Days? {
 fn read_setting(line: Line, most: Int) -> Int {
   claim if succeeds { 1 <= result <= most }
 
-  [word] = line.arguments else fail line.mistake("expected '{line.keyword} COUNT'")
-  line.read_count(word, most)
+  line.read_count(line.only_argument("COUNT"), most)
 }
 
 fn read_extractions(all_lines: [Line]) -> List<Text> {
