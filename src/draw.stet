@@ -6,7 +6,7 @@ import ./dates { Date, read_date }
 import ./grammar
 import ./lines { Line, Mistake, missing_line, only_line, read_lines }
 import ./payout { Offer, is_most_valuable_first }
-import ./plan { Plan }
+import ./plan { Plan, reserved_names }
 import ./tickets { Format, Number, Series, no_series, ten_to }
 
 // One number that was drawn. Its series may be left out if no prize needs it.
@@ -39,6 +39,7 @@ pub fn Draw.read(plan: Plan, text: [u8]) -> Draw fails Mistake {
 }
 
 fn Draw.from_lines(plan: Plan, all_lines: [Line]) -> Draw {
+  proved require every line in all_lines { line.keyword != "end" }
   claim if succeeds { identical(result.plan, plan) }
   claim if succeeds { grammar.gives_results(all_lines, result.results, plan) }
   claim if succeeds { grammar.gives_date(all_lines, result.date) }
@@ -55,7 +56,7 @@ fn Draw.from_lines(plan: Plan, all_lines: [Line]) -> Draw {
   // Under the wrong plan, any other mistake would only mislead.
   check_plan_name(all_lines, plan)
   for line in all_lines {
-    if line.keyword is not "date" | "plan" and not plan.extractions.has(line.keyword) {
+    if not reserved_names.has(line.keyword) and not plan.extractions.has(line.keyword) {
       fail line.mistake("'{line.keyword}' isn't a drawn number")
     }
   }

@@ -9,6 +9,10 @@ import ./tickets { Format, max_digits, max_series, no_series }
 pub const max_days = 3650
 pub type Days = Int where 1 <= it <= max_days
 
+// Each line of a draw begins with one of these words, or else with a drawn number's name. So no
+// drawn number can have one as its name. Of several, the first that's listed here is reported.
+pub const reserved_names: [Str; 3] = ["end", "date", "plan"]
+
 pub data Prize {
   name: Text,
   cents: Cents,
@@ -142,9 +146,10 @@ fn read_extractions(all_lines: [Line]) -> List<Text> {
 
   line = only_line(all_lines, "drawn") else fail missing_line("drawn")
   if line.arguments.is_empty() { fail line.mistake("expected 'drawn NAME...'") }
-  if line.arguments.has("end") { fail line.mistake("a drawn number can't be named 'end'") }
-  if line.arguments.has("date") { fail line.mistake("a drawn number can't be named 'date'") }
-  if line.arguments.has("plan") { fail line.mistake("a drawn number can't be named 'plan'") }
+  for name in reserved_names {
+    if line.arguments.has(name) { fail line.mistake("a drawn number can't be named '{name}'") }
+  }
+
   for at, name in line.arguments {
     if line.arguments[..at].has(name) { fail line.mistake("'{name}' is drawn twice") }
   }
