@@ -14,7 +14,7 @@ import ./src/grammar
 import ./src/lines { Mistake, read_lines }
 import ./src/payout { Cents, total_cents }
 import ./src/plan { Plan }
-import ./src/scans { Coupon, Scan, SettlementRefusal, Verdict, cents_to_pay, judge_all }
+import ./src/scans { DatedTicket, Scan, SettlementRefusal, Verdict, cents_to_pay, judge_all }
 import ./src/settling
 import ./src/speech
 import ./src/tickets { Refusal }
@@ -169,7 +169,7 @@ export fn check_ticket(draw: Draw, number: [u8], series: Int) -> Winnings fails 
 
   // The reason for a refusal is true.
   claim if fails why {
-    format.is_fault(why, number, series) or why is :too_large and owed > Int.max_value()
+    format.is_true_reason(why, number, series) or why is :too_large and owed > Int.max_value()
   }
 
   // The awards are exactly the prizes that the ticket wins, and those are the ones that are spoken.
@@ -247,8 +247,8 @@ export fn total_range(draw: Draw, range: TicketRange) -> Total fails Refusal {
 
   // The reason for a refusal is true.
   claim if fails why {
-    format.is_fault(why, range.first_number, range.first_series)
-      or format.is_fault(why, range.last_number, range.last_series)
+    format.is_true_reason(why, range.first_number, range.first_series)
+      or format.is_true_reason(why, range.last_number, range.last_series)
       or why is :backward_range and (low > high or range.first_series > range.last_series)
       or why is :too_large and owed > Int.max_value()
   }
@@ -343,8 +343,8 @@ pub proof fn order_never_changes_the_amount(
   one: [Scan],
   other: [Scan],
 ) {
-  require every coupon: Coupon {
-    settling.coupons_of(one).has(coupon) == settling.coupons_of(other).has(coupon)
+  require every ticket: DatedTicket {
+    settling.tickets_of(one).has(ticket) == settling.tickets_of(other).has(ticket)
   }
 
   claim if settle(today, draws, one) returns settled {
@@ -354,9 +354,9 @@ pub proof fn order_never_changes_the_amount(
   if read_date(today) is some(date) {
     prove settling.are_good(one, date, draws) == settling.are_good(other, date, draws)
     permutation_sum(
-      settling.different(settling.coupons_of(one)),
-      settling.different(settling.coupons_of(other)),
-      coupon => settling.owed_for(coupon, date, draws),
+      settling.different(settling.tickets_of(one)),
+      settling.different(settling.tickets_of(other)),
+      ticket => settling.owed_for(ticket, date, draws),
     )
   }
 }
@@ -372,7 +372,7 @@ pub proof fn settling_agrees_with_checking(
 ) {
   require at < scans.size,
     day < draws.size,
-    settling.is_for(settling.coupon_of(scans[at]), draws[day])
+    settling.is_for(settling.ticket_of(scans[at]), draws[day])
 
   spec scan = scans[at]
   spec draw = draws[day]
@@ -394,9 +394,9 @@ pub proof fn settling_agrees_with_checking(
       and read_date(today) is some(date)
       and check_ticket(draw, scan.number, scan.series) returns won {
     verdict = settled.verdicts[at]
-    coupon = settling.coupon_of(scan)
-    prove won.cents == settling.cents_won(coupon, draw)
-    prove verdict.outcome is :repeated or settling.fits(verdict, coupon, date, draw)
+    ticket = settling.ticket_of(scan)
+    prove won.cents == settling.cents_won(ticket, draw)
+    prove verdict.outcome is :repeated or settling.fits(verdict, ticket, date, draw)
     prove every award in won.awards { award.cents >= 1 }
     prove won.cents >= won.awards.size
   }

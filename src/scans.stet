@@ -14,9 +14,10 @@ import ./tickets { Refusal }
 // 04/01/2027 or 4/1/2027, and the number as it's printed.
 pub data Scan { date: [u8], number: [u8], series: Int }
 
-// The ticket that a scan stands for, whose date is none if it can't be read. A number has only one
-// spelling, so scans of the same ticket give equal coupons.
-pub data Coupon { date: Date?, number: [u8], series: Int }
+// The ticket that a scan stands for, before its day's draw has been found. Unlike a Ticket, it has
+// a date, which is none if it can't be read, and its number and series haven't been checked. A
+// number has only one spelling, so two of these are equal just when they're the same ticket.
+pub data DatedTicket { date: Date?, number: [u8], series: Int }
 
 // A scan gets the first of these that fits.
 pub type Outcome =
@@ -34,11 +35,13 @@ pub data Verdict {
   cents: Cents,
 }
 
-// Why a scan can't be judged. It gets the first of these that fits.
+// Why a scan can't be judged. Its date is checked first, then that its day has a draw, and then its
+// number and series. That isn't the order of these cases, since their positions are their numbers
+// in C. A new case goes last, as no_result_yet did, so that the others keep theirs.
 pub type Fault =
   | bad_date
   | after_today
-  // Its day is past, and has no draw.
+  // Its day is past, and has no draw. Today's ticket gets no_result_yet instead.
   | no_draw
   // It holds the refusal that checking the ticket in its day's draw gives.
   | bad_ticket(Refusal)
@@ -87,21 +90,26 @@ pub fn judge_all(today: Date, draws: [Draw], scans: [Scan]) -> List<Verdict>
   positions = positions_by_date(draws) else fail :bad_draws
   if scans.is_empty() { fail :no_scans }
 
-  var seen = Set<Coupon>(), verdicts = List<Verdict>()
+  var seen = Set<DatedTicket>(), verdicts = List<Verdict>()
   for at, scan in scans {
-    invariant every other: Coupon {
-      seen.has(other) == settling.coupons_of(scans[..at]).has(other)
+    invariant every other: DatedTicket {
+      seen.has(other) == settling.tickets_of(scans[..at]).has(other)
     }
 
     invariant settling.are_right(verdicts, today, draws, scans[..at])
     invariant sum_to_pay(verdicts) == settling.cents_owed(today, draws, scans[..at])
 
-    coupon = Coupon { date: read_scan_date(scan.date), number: scan.number, series: scan.series }
-    verdict = judge(today, draws, positions, coupon) catch fault {
+    dated = DatedTicket {
+      date: read_scan_date(scan.date),
+      number: scan.number,
+      series: scan.series,
+    }
+
+    verdict = judge(today, draws, positions, dated) catch fault {
       fail :bad_scan(BadScan { position: at + 1, fault })
     }
 
-    verdicts.push(if seen.add(coupon) { verdict } else { Verdict { outcome: :repeated, cents: 0 } })
+    verdicts.push(if seen.add(dated) { verdict } else { Verdict { outcome: :repeated, cents: 0 } })
   }
 
   verdicts
@@ -127,25 +135,25 @@ spec fn are_positions_of(positions: Map<Date, Size>, draws: [Draw]) -> Bool {
     and every at, draw in draws { draw.date is some(date) and positions.get(date) == at }
 }
 
-// Judges a coupon as if it were the only one.
-fn judge(today: Date, draws: [Draw], positions: Map<Date, Size>, coupon: Coupon) -> Verdict
+// Judges a ticket as if it were the only one.
+fn judge(today: Date, draws: [Draw], positions: Map<Date, Size>, dated: DatedTicket) -> Verdict
     fails Fault {
   proved require are_positions_of(positions, draws)
-  claim succeeds == settling.is_good(coupon, today, draws)
-  claim if fails fault { settling.has_fault(coupon, fault, today, draws) }
+  claim succeeds == settling.is_good(dated, today, draws)
+  claim if fails fault { settling.has_fault(dated, fault, today, draws) }
   claim every draw in draws {
-    if succeeds and settling.is_for(coupon, draw) { settling.fits(result, coupon, today, draw) }
+    if succeeds and settling.is_for(dated, draw) { settling.fits(result, dated, today, draw) }
   }
 
-  claim if succeeds { result.to_pay() == settling.owed_for(coupon, today, draws) }
+  claim if succeeds { result.to_pay() == settling.owed_for(dated, today, draws) }
 
-  date = coupon.date else fail :bad_date
+  date = dated.date else fail :bad_date
   age = time.days_between(date, today)
   if age < 0 { fail :after_today }
 
   at = positions.get(date) else fail if age == 0 { :no_result_yet } else { :no_draw }
   draw = draws[at]
-  ticket = draw.plan.format.read_ticket(coupon.number, coupon.series) catch why {
+  ticket = draw.plan.format.read_ticket(dated.number, dated.series) catch why {
     fail :bad_ticket(why)
   }
 

@@ -11,6 +11,7 @@ pub type Digits = Int where 0 <= it <= max_digits
 pub type Number = Int where 0 <= it < 1_000_000_000_000
 pub type Series = Int where no_series <= it <= max_series
 
+// A ticket of one draw, whose number and series have been read and found to exist.
 pub data Ticket { number: Number, series: Series }
 
 // Every number is printed with exactly this many digits.
@@ -55,7 +56,7 @@ pub spec fn Format.has_series(self, series: Int) -> Bool {
 }
 
 // Says whether a refusal names something that's really wrong with a scan.
-pub spec fn Format.is_fault(self, why: Refusal, number: [u8], series: Int) -> Bool {
+pub spec fn Format.is_true_reason(self, why: Refusal, number: [u8], series: Int) -> Bool {
   match why {
     :not_digits => any byte in number { byte is not '0'..='9' }
     :wrong_length(digits) => digits == @digits and number.size != digits
