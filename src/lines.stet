@@ -18,14 +18,11 @@ spec fn lines_of(text: [u8]) -> [[u8]] {
   (text.strip_prefix([0xef, 0xbb, 0xbf]) else text).parts('\n')
 }
 
-// Each line of a text, without its comment.
-pub spec fn statements(text: [u8]) -> [[u8]] { lines_of(text).map(line => line.cut('#').0) }
-
-pub spec fn Line.words(self) -> [[u8]] { [@keyword.bytes] + @arguments.map(word => word.bytes) }
+spec fn Line.words(self) -> [[u8]] { [@keyword.bytes] + @arguments.map(word => word.bytes) }
 
 spec fn Line.numbered(self) -> (Int, [[u8]]) { (@number, @words()) }
 
-// The number and the words of each line that has any.
+// The number and the words of each line that has any outside its comment.
 spec fn numbered_words(lines: [[u8]]) -> [(Int, [[u8]])] {
   claim every line in result { line.1.size > 0 }
 
@@ -77,18 +74,11 @@ fn split_lines(text: [u8]) -> List<Line> {
 
   // No line is lost, added or moved, and each has just the words that were written on it.
   claim if succeeds {
-    result.map(line => line.words())
-      == statements(text).map(statement => statement.word_list()).filter(words => words.size > 0)
-  }
-
-  claim if succeeds {
     result.map(line => line.numbered()) == numbered_words(lines_of(text))
   }
 
   var lines = List<Line>()
   for index, bytes in (text.strip_prefix(byte_order_mark) else text).split('\n').list() {
-    invariant lines.map(line => line.words())
-      == statements(text)[..index].map(done => done.word_list()).filter(words => words.size > 0)
     invariant lines.map(line => line.numbered()) == numbered_words(lines_of(text)[..index])
 
     if has_other_line_break(bytes) {
@@ -98,7 +88,6 @@ fn split_lines(text: [u8]) -> List<Line> {
     (code, _) = bytes.cut('#')
     statement = code.utf8() else fail Mistake { line: index + 1, message: "this line isn't UTF-8" }
     words = statement.words().map(word => copy word)
-    prove code == statements(text)[index]
     prove words.map(word => word.bytes) == code.word_list()
     prove lines_of(text)[..index + 1][..index] == lines_of(text)[..index]
     if not words.is_empty() {
