@@ -26,7 +26,6 @@ None.
 ### Tickets, ranges and settlements
 - A number with too few digits is refused, and not padded with zeros.
 - A range includes both ends, and covers each of its numbers in each of its series. One that runs backward is refused, even if the plan's neighbors wrap around. Totaling it can't be interrupted.
-- Only a settlement looks at a draw's date. To check one ticket or a range, the C program has to choose the right day's draw.
 - A settlement may be given a draw that's dated after today. Only a scan with that date is refused.
 - A ticket that wins more cents than 64 bits hold is a bad scan, even if it has expired or would go to the bank.
 
